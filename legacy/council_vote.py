@@ -1,0 +1,129 @@
+"""The council's older vote module: it parses a saved vote, and picks a winner.
+
+Past results came from `tally`, so its faults are kept on purpose. It ignores the options that a
+ballot leaves unranked, counts victories whatever their size, and gives a shared lead to whichever
+option is listed first.
+
+A saved vote looks like this:
+
+    vote: Which build system?
+    options: meson, cmake, bazel, discuss
+    ann: meson > cmake = bazel > discuss
+    bo: discuss
+"""
+
+import unicodedata
+from collections import namedtuple
+
+KEEP_DISCUSSING = "discuss"
+
+Vote = namedtuple("Vote", "title options ballots")
+
+# A ranking is a list of tiers, best first. Each tier lists options that are ranked equal.
+Ballot = namedtuple("Ballot", "voter ranking")
+
+# counts[a][b] is how many ballots put the option at position a above the one at position b.
+Result = namedtuple("Result", "winner counts")
+
+
+class BallotError(Exception):
+    def __init__(self, line, message):
+        super().__init__(f"line {line}: {message}")
+        self.line = line
+        self.message = message
+
+
+def parse(text):
+    """Returns the Vote in the text, or raises BallotError for its first mistake."""
+    entries = _entries(text)
+    last_line = text.removesuffix("\n").count("\n") + 1
+    _, title = _heading(entries, "vote", "TITLE", last_line)
+    options = _parse_options(*_heading(entries, "options", "NAME, NAME", last_line))
+
+    ballots, voters, known = [], set(), set(options)
+    for line, voter, ranking in entries:
+        if voter in ("vote", "options"):
+            raise BallotError(line, f'a file has only one "{voter}:" line')
+        if _name_key(voter) in voters:
+            raise BallotError(line, f"{voter!r} has already voted")
+        voters.add(_name_key(voter))
+        ballots.append(Ballot(voter, _parse_ranking(line, ranking, known)))
+    return Vote(title, options, ballots)
+
+
+def _entries(text):
+    """Yields the number, label and value of each line that isn't blank or a comment."""
+    for line, content in enumerate(text.removeprefix("\ufeff").split("\n"), start=1):
+        content = content.strip()
+        if not content or content.startswith("#"):
+            continue
+        label, colon, value = content.partition(":")
+        if not label or not colon:
+            raise BallotError(line, "expected a name and a colon")
+        yield line, label.strip(), value.strip()
+
+
+def _heading(entries, expected, placeholder, last_line):
+    line, label, value = next(entries, (last_line, None, None))
+    if label != expected or not value:
+        raise BallotError(line, f'expected "{expected}: {placeholder}"')
+    return line, value
+
+
+def _name_key(name):
+    """Names that differ only in case, spacing or how an accent was typed have the same key."""
+    return unicodedata.normalize("NFKC", " ".join(name.split())).casefold()
+
+
+def _parse_options(line, text):
+    options, keys = [], set()
+    for name in (part.strip() for part in text.split(",")):
+        if not name or not name.isprintable() or any(mark in name for mark in " >="):
+            raise BallotError(line, f'{name!r} must be one word, without ">" or "="')
+        if _name_key(name) in keys:
+            raise BallotError(line, f"{name!r} is listed twice")
+        if _name_key(name) == KEEP_DISCUSSING and name != KEEP_DISCUSSING:
+            raise BallotError(line, f"write {name!r} as {KEEP_DISCUSSING!r}")
+        keys.add(_name_key(name))
+        options.append(name)
+
+    if KEEP_DISCUSSING not in options:
+        options.append(KEEP_DISCUSSING)
+    return options
+
+
+def _parse_ranking(line, text, options):
+    if not text:
+        return []
+    ranking = [[name.strip() for name in tier.split("=")] for tier in text.split(">")]
+
+    seen = set()
+    for name in (name for tier in ranking for name in tier):
+        if not name:
+            raise BallotError(line, 'expected an option on each side of ">" or "="')
+        if name not in options:
+            raise BallotError(line, f"{name!r} isn't one of the options")
+        if name in seen:
+            raise BallotError(line, f"{name!r} is ranked twice")
+        seen.add(name)
+    return ranking
+
+
+def tally(options, rankings):
+    """Picks the option that wins the most head-to-head contests."""
+    position = {name: index for index, name in enumerate(options)}
+    counts = [[0] * len(options) for _ in options]
+    for ranking in rankings:
+        above = []
+        for tier in ranking:
+            below = [position[name] for name in tier]
+            for a in above:
+                for b in below:
+                    counts[a][b] += 1
+            above += below
+
+    def contests_won(name):
+        a = position[name]
+        return sum(counts[a][b] > counts[b][a] for b in range(len(options)))
+
+    return Result(max(options, key=contests_won), counts)
