@@ -1,0 +1,15 @@
+// A vote, as it was cast.
+
+pub const keep_discussing = "discuss"
+
+// The ranking lists tiers, best first, and the options in a tier are ranked equal.
+pub data Ballot { voter: Text, ranking: List<List<Text>> }
+
+pub data Vote { title: Text, options: List<Text>, ballots: List<Ballot> }
+  where options.has(keep_discussing), has_no_repeats(options)
+
+fn has_no_repeats(options: [Text]) -> Bool {
+  every b in 0..options.size {
+    every a in 0..b { options[a] != options[b] }
+  }
+}
