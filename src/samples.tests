@@ -1,0 +1,36 @@
+// Votes for the other tests to share.
+import ./vote { Ballot, Vote }
+
+// Makes a vote from groups of equal ballots, such as `(3, "a > b = c")`.
+pub fn vote_of(options: Str, groups: [(Int, Str)]) -> Vote {
+  var ballots = List<Ballot>()
+  for (copies, text) in groups {
+    ranking = text.split('>').map(tier => tier.split('=').map(name => Text(name.trim())))
+    for _ in 0..copies {
+      ballots.push(Ballot { voter: "v{ballots.size + 1}", ranking })
+    }
+  }
+
+  Vote { title: "Test", options: options.words().map(name => Text(name)), ballots }
+}
+
+// A generated ballot gives each of five options a mark, where lower is better, or leaves it out.
+pub type Mark = u8 where it <= 4
+pub type Marks = [Mark?; 5]
+pub type Sheets = List<Marks> where it.size <= 12
+
+pub const five_options: List<Text> = ["a", "b", "discuss", "c", "d"]
+
+pub fn vote_from(sheets: [Marks]) -> Vote {
+  var ballots = List<Ballot>()
+  for i, marks in sheets {
+    var ranking = List.filled(5, List<Text>())
+    for option, mark in marks {
+      if mark is some(tier) { ranking[tier].push(five_options[option]) }
+    }
+
+    ballots.push(Ballot { voter: "v{i + 1}", ranking: ranking.filter(tier => not tier.is_empty()) })
+  }
+
+  Vote { title: "Test", options: five_options, ballots }
+}
