@@ -1,4 +1,5 @@
 // Votes for the other tests to share.
+import ./grid { Grid }
 import ./vote { Ballot, Vote }
 
 // Makes a vote from groups of equal ballots, such as `(3, "a > b = c")`.
@@ -33,4 +34,25 @@ pub fn vote_from(sheets: [Marks]) -> Vote {
   }
 
   Vote { title: "Test", options: five_options, ballots }
+}
+
+// The well-known example with 45 voters, with "discuss" in place of e.
+pub fn textbook_vote() -> Vote {
+  vote_of("a b c d discuss", [
+    (5, "a > c > b > discuss > d"),
+    (5, "a > d > discuss > c > b"),
+    (8, "b > discuss > d > a > c"),
+    (3, "c > a > b > discuss > d"),
+    (7, "c > a > discuss > b > d"),
+    (2, "c > b > a > d > discuss"),
+    (7, "d > c > discuss > b > a"),
+    (8, "discuss > b > a > d > c"),
+  ])
+}
+
+// Generated counts have circles far more often than generated ballots do.
+pub type Cells = [[Mark; 5]; 5]
+
+pub fn counts_from(cells: Cells) -> Grid {
+  Grid.filled_by(5, (a, b) => if a == b { 0 } else { Size(cells[a][b]) })
 }

@@ -13,3 +13,7 @@ fn has_no_repeats(options: [Text]) -> Bool {
     every a in 0..b { options[a] != options[b] }
   }
 }
+
+pub fn Vote.names(self, positions: [Size]) -> List<Text> {
+  positions.map(position => @options[position])
+}
