@@ -3,6 +3,39 @@
 import ./grid { Grid }
 import ./head_to_head { beats }
 
+part proofs/chains
+
+// Whether each option in the list beats the next, with at least `strength` ballots.
+pub spec fn is_chain(counts: Grid, chain: [Int], from: Int, to: Int, strength: Int) -> Bool {
+  chain.size >= 2
+    and chain[0] == from
+    and chain[chain.size - 1] == to
+    and every i in 1..chain.size { is_link(counts, chain[i - 1], chain[i], strength) }
+}
+
+pub spec fn is_link(counts: Grid, a: Int, b: Int, strength: Int) -> Bool {
+  0 <= a < counts.size()
+    and 0 <= b < counts.size()
+    and counts.at(a, b) > counts.at(b, a)
+    and counts.at(a, b) >= strength
+}
+
+pub spec data AnyChain { options: List<Int> }
+
+pub spec fn has_chain(counts: Grid, from: Int, to: Int, strength: Int) -> Bool {
+  any chain: AnyChain { is_chain(counts, chain.options, from, to, strength) }
+}
+
+// There's a chain as strong as the table says, and none that's stronger.
+pub spec fn are_strengths_of(counts: Grid, best: Grid) -> Bool {
+  best.size() == counts.size() and every a in 0..counts.size() {
+    every b in 0..counts.size() {
+      (best.at(a, b) == 0 or has_chain(counts, a, b, best.at(a, b)))
+        and not has_chain(counts, a, b, best.at(a, b) + 1)
+    }
+  }
+}
+
 // The strength of a's victory over b, or 0 if a doesn't beat b.
 fn victory(counts: Grid, a: Int, b: Int) -> Size {
   if beats(counts, a, b) { counts.at(a, b) } else { 0 }
@@ -12,13 +45,18 @@ fn victory(counts: Grid, a: Int, b: Int) -> Size {
 // there's no chain. This is Floyd and Warshall's method: each round lets chains pass through one
 // more option.
 pub fn strengths(counts: Grid) -> Grid {
+  claim are_strengths_of(counts, result)
+
   var best = Grid.filled_by(counts.size(), (a, b) => victory(counts, a, b))
   for via in 0..counts.size() {
+    invariant is_round(counts, best, via)
+
     best = Grid.filled_by(
       counts.size(),
       (a, b) => max(best.at(a, b), min(best.at(a, via), best.at(via, b))),
     )
   }
 
+  proof last_round_is_strongest(counts, best)
   best
 }
