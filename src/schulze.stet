@@ -1,8 +1,21 @@
 // Picks the winners by the Schulze method.
-import ./chains
+import ./chains { are_strengths_of, has_chain }
 import ./grid { Grid }
-import ./head_to_head
+import ./head_to_head { are_counts_of, support }
 import ./vote { Vote }
+
+part proofs/schulze
+
+// An option wins if it can answer every chain against it with a chain back that's as strong.
+pub spec fn wins(counts: Grid, option: Int) -> Bool {
+  every rival in 0..counts.size() {
+    every strength: Int {
+      if strength > 0 and has_chain(counts, rival, option, strength) {
+        has_chain(counts, option, rival, strength)
+      }
+    }
+  }
+}
 
 pub data Tally {
   counts: Grid,
@@ -10,14 +23,66 @@ pub data Tally {
   winners: List<Size>,  // There are several in a tie.
 }
 
-pub fn tally(vote: Vote) -> Tally { tally_counts(head_to_head.count(vote)) }
+pub spec fn is_right(tally: Tally) -> Bool {
+  are_strengths_of(tally.counts, tally.strengths)
+    and (every winner in tally.winners { winner < tally.counts.size() })
+    and (every i in 1..tally.winners.size { tally.winners[i - 1] < tally.winners[i] })
+    and every option in 0..tally.counts.size() {
+      tally.winners.has(option) == wins(tally.counts, option)
+    }
+}
+
+pub spec fn is_tally_of(vote: Vote, tally: Tally) -> Bool {
+  are_counts_of(vote, tally.counts) and is_right(tally)
+}
+
+pub fn tally(vote: Vote) -> Tally {
+  claim is_tally_of(vote, result)
+
+  tally_counts(head_to_head.count(vote))
+}
 
 pub fn tally_counts(counts: Grid) -> Tally {
+  claim result.counts == counts and is_right(result)
+
   strengths = chains.strengths(counts)
-  options = List.filled_by(counts.size(), option => Size(option))
-  winners = options.filter(option => not options.any(rival => outranks(strengths, rival, option)))
+  var winners = List<Size>()
+  for option in 0..counts.size() {
+    invariant every winner in winners { winner < option }
+    invariant every i in 1..winners.size { winners[i - 1] < winners[i] }
+    invariant every earlier in 0..option { winners.has(earlier) == wins(counts, earlier) }
+
+    proof table_decides(counts, strengths, option)
+    if not is_outranked(strengths, option) { winners.push(option) }
+  }
+
   Tally { counts, strengths, winners }
+}
+
+fn is_outranked(strengths: Grid, option: Int) -> Bool {
+  any rival in 0..strengths.size() { outranks(strengths, rival, option) }
 }
 
 // One option outranks another if its strongest chain to it is stronger than any chain back.
 pub fn outranks(strengths: Grid, a: Int, b: Int) -> Bool { strengths.at(a, b) > strengths.at(b, a) }
+
+pub proof fn beating_every_other_wins_alone(vote: Vote, outcome: Tally, name: Text) {
+  require is_tally_of(vote, outcome), vote.options.has(name)
+  require every other in vote.options {
+    other == name or support(vote, name, other) > support(vote, other, name)
+  }
+
+  claim outcome.winners.size == 1 and vote.options[outcome.winners[0]] == name
+
+  if vote.options.find(name) is some(option) {
+    prove every other in 0..vote.options.size { other == option or vote.options[other] != name }
+    champion_wins_alone(outcome, option)
+  }
+}
+
+pub proof fn somebody_wins(vote: Vote, outcome: Tally) {
+  require is_tally_of(vote, outcome)
+  claim outcome.winners.size > 0
+
+  losers_are_outranked_by_a_winner(outcome, 0)
+}
