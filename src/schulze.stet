@@ -4,7 +4,7 @@ import ./grid { Grid }
 import ./head_to_head { are_counts_of, support }
 import ./vote { Vote }
 
-part proofs/schulze
+part proofs/schulze, proofs/symmetry
 
 // An option wins if it can answer every chain against it with a chain back that's as strong.
 pub spec fn wins(counts: Grid, option: Int) -> Bool {
@@ -85,4 +85,50 @@ pub proof fn somebody_wins(vote: Vote, outcome: Tally) {
   claim outcome.winners.size > 0
 
   losers_are_outranked_by_a_winner(outcome, 0)
+}
+
+pub spec fn elects(vote: Vote, outcome: Tally, name: Text) -> Bool {
+  any option in 0..vote.options.size {
+    vote.options[option] == name and outcome.winners.has(option)
+  }
+}
+
+pub proof fn order_never_matters(
+  vote: Vote,
+  outcome: Tally,
+  shuffled: Vote,
+  other: Tally,
+  name: Text,
+) {
+  require is_tally_of(vote, outcome), is_tally_of(shuffled, other)
+  require is_permutation(vote.options, shuffled.options)
+  require is_permutation(vote.ballots, shuffled.ballots)
+  claim elects(vote, outcome, name) == elects(shuffled, other, name)
+
+  winner_survives_shuffling(vote, outcome, shuffled, other, name)
+  winner_survives_shuffling(shuffled, other, vote, outcome, name)
+}
+
+// If the counts can't tell two options apart, nothing else breaks their tie.
+pub proof fn equals_win_together(vote: Vote, outcome: Tally, a: Text, b: Text) {
+  require is_tally_of(vote, outcome), vote.options.has(a), vote.options.has(b)
+  require support(vote, a, b) == support(vote, b, a)
+  require every other in vote.options {
+    if other != a and other != b {
+      support(vote, a, other) == support(vote, b, other)
+        and support(vote, other, a) == support(vote, other, b)
+    }
+  }
+
+  claim if elects(vote, outcome, a) { elects(vote, outcome, b) }
+
+  prove support(vote, a, a) == 0 and support(vote, b, b) == 0
+
+  if vote.options.find(a) is some(first) and vote.options.find(b) is some(second) {
+    prove every i in 0..vote.options.size { (vote.options[i] == a) == (i == first) }
+    prove every i in 0..vote.options.size { (vote.options[i] == b) == (i == second) }
+    swapped =
+      range_list(0, vote.options.size).with_item_at(first, second).with_item_at(second, first)
+    winner_survives_renumbering(outcome.counts, outcome.counts, swapped, swapped, first)
+  }
 }
