@@ -60,3 +60,32 @@ pub fn strengths(counts: Grid) -> Grid {
   proof last_round_is_strongest(counts, best)
   best
 }
+
+// Returns the options along a strongest chain, to show a reader. The search is breadth first, so
+// it's also a shortest one.
+pub fn strongest(counts: Grid, best: Grid, from: Size, to: Size) -> List<Int>? {
+  claim (result is none) == (best.at(from, to) == 0)
+  claim if result is some(chain) { is_chain(counts, chain, from, to, best.at(from, to)) }
+
+  strength = best.at(from, to)
+  if strength == 0 { return none }
+
+  var started: List<List<Int>> = [[from]], is_reached = List.filled(counts.size(), false)
+  var extended = 0
+  while extended < started.size {
+    invariant every chain in started { is_start(counts, chain, from, strength) }
+
+    chain = started[extended]
+    extended += 1
+    for next in 0..counts.size() {
+      invariant every other in started { is_start(counts, other, from, strength) }
+
+      if is_reached[next] or victory(counts, chain[chain.size - 1], next) < strength { continue }
+      if next == to { return chain + [next] }
+      is_reached[next] = true
+      started.push(chain + [next])
+    }
+  }
+
+  panic("the table of strengths belongs to these counts")
+}

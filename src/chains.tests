@@ -29,3 +29,27 @@ test "the strengths are those found by trying every chain" (cells: Cells) {
   counts = counts_from(cells)
   expect strengths(counts) == Grid.filled_by(5, (a, b) => Size(slow_strength(counts, a, b, 5)))
 }
+
+test "the textbook example has the textbook's chains" {
+  counts = head_to_head.count(textbook_vote())
+  best = strengths(counts)
+  expect strongest(counts, best, 0, 1) == [0, 3, 2, 1]
+  expect strongest(counts, best, 4, 3) == [4, 3]
+  expect strongest(counts, best, 4, 1) == [4, 3, 2, 1]
+  expect strongest(counts, best, 0, 3) == [0, 3]
+}
+
+test "a strongest chain is found, and none of them is shorter" (cells: Cells) {
+  counts = counts_from(cells)
+  best = strengths(counts)
+  for from in 0..5 {
+    for to in 0..5 {
+      chain = strongest(counts, best, from, to) else {
+        expect slow_strength(counts, from, to, 5) == 0
+        continue
+      }
+
+      expect slow_strength(counts, from, to, chain.size - 2) < best.at(from, to)
+    }
+  }
+}

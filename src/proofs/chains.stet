@@ -125,3 +125,10 @@ proof fn last_round_is_strongest(counts: Grid, best: Grid) {
     chain_is_no_stronger(counts, chain.options, a, b, best.at(a, b) + 1)
   }
 }
+
+// The start of a chain, which may have no victories yet.
+spec fn is_start(counts: Grid, chain: [Int], from: Int, strength: Int) -> Bool {
+  chain.size >= 1
+    and chain[0] == from
+    and every i in 1..chain.size { is_link(counts, chain[i - 1], chain[i], strength) }
+}
