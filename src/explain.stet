@@ -1,0 +1,84 @@
+// Puts a tally into words: its winners, its head-to-head counts and its chains.
+import printf
+import unicode
+import ./chains
+import ./grid { Grid }
+import ./schulze { Tally, outranks }
+import ./vote { Vote }
+
+// The winners, the counts, and how each other option compares with a winner.
+pub fn tally_report(vote: Vote, tally: Tally) -> List<Text> {
+  label = if tally.winners.size == 1 { "Winner" } else { "Result" }
+  var lines: List<Text> = [heading(vote), "{label}: {outcome(vote, tally.winners)}", ""]
+  lines += ["Ballots that put the row above the column:"] + indented(table(vote, tally.counts))
+
+  first_winner = tally.winners[0]
+  for option in 0..vote.options.size {
+    if option == first_winner { continue }
+    stronger = tally.winners.first_where(winner => outranks(tally.strengths, winner, option))
+    lines += [""] + comparison(vote, tally, stronger else first_winner, option)
+  }
+
+  lines
+}
+
+pub fn heading(vote: Vote) -> Text {
+  "{printf.replace_control_chars(vote.title)} ({vote.ballots.size.with_noun("ballot", "ballots")})"
+}
+
+// Names one winner, or else a tie.
+pub fn outcome(vote: Vote, winners: [Size]) -> Text {
+  if winners.size == 1 {
+    listed(vote.names(winners))
+  } else {
+    "a tie between {listed(vote.names(winners))}"
+  }
+}
+
+// Joins words as in "a, b and c".
+pub fn listed(words: [Text]) -> Text {
+  require not words.is_empty()
+
+  last = words.size - 1
+  if last == 0 { words[0] } else { "{words[..last].join(", ")} and {words[last]}" }
+}
+
+pub fn table(vote: Vote, counts: Grid) -> List<Text> {
+  var rows: List<List<Text>> = [[""] + vote.options]
+  for a, name in vote.options {
+    cells = List.filled_by(counts.size(), b => if a == b { Text("-") } else { "{counts.at(a, b)}" })
+    rows.push([name] + cells)
+  }
+
+  alignments = [unicode.Align.left] + List.filled(counts.size(), unicode.Align.right)
+  unicode.format_table(rows, alignments).lines().map(line => Text(line))
+}
+
+// Shows the strongest chain from a winner to another option, and the strongest one back.
+pub fn comparison(vote: Vote, tally: Tally, winner: Size, other: Size) -> List<Text> {
+  require not outranks(tally.strengths, other, winner)
+
+  verb = if outranks(tally.strengths, winner, other) { "outranks" } else { "is level with" }
+  ["{vote.options[winner]} {verb} {vote.options[other]}:"]
+    + indented([chain_line(vote, tally, winner, other), chain_line(vote, tally, other, winner)])
+}
+
+fn chain_line(vote: Vote, tally: Tally, from: Size, to: Size) -> Text {
+  chain = chains.strongest(tally.counts, tally.strengths, from, to)
+    else return "no chain leads from {vote.options[from]} to {vote.options[to]}"
+
+  "strength {tally.strengths.at(from, to)}: {victories(vote, tally.counts, chain)}"
+}
+
+// Spells out a chain, as in "a beats b 5-2, b beats c 4-3".
+pub fn victories(vote: Vote, counts: Grid, chain: [Int]) -> Text {
+  var links = List<Text>()
+  for i in 1..chain.size {
+    (a, b) = (chain[i - 1], chain[i])
+    links.push("{vote.options[a]} beats {vote.options[b]} {counts.at(a, b)}-{counts.at(b, a)}")
+  }
+
+  links.join(", ")
+}
+
+pub fn indented(lines: [Text]) -> List<Text> { lines.map(line => "  {line}") }

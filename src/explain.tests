@@ -1,0 +1,53 @@
+import ./samples { vote_of }
+
+fn report_of(vote: Vote) -> Text { tally_report(vote, schulze.tally(vote)).join("\n") }
+
+test "a circle is shown with its chains" {
+  vote = vote_of("a b discuss", [(2, "a > b"), (3, "b > discuss"), (2, "discuss > a")])
+  expect report_of(vote) == """
+    Test (7 ballots)
+    Winner: b
+
+    Ballots that put the row above the column:
+               a  b  discuss
+      a        -  4        2
+      b        3  -        5
+      discuss  5  2        -
+
+    b outranks a:
+      strength 5: b beats discuss 5-2, discuss beats a 5-2
+      strength 4: a beats b 4-3
+
+    b outranks discuss:
+      strength 5: b beats discuss 5-2
+      strength 4: discuss beats a 5-2, a beats b 4-3
+    """
+}
+
+test "in a tie, a loser is compared with a winner that outranks it" {
+  expect report_of(vote_of("a b discuss", [(1, "a"), (1, "b > discuss")])) == """
+    Test (2 ballots)
+    Result: a tie between a and b
+
+    Ballots that put the row above the column:
+               a  b  discuss
+      a        -  1        1
+      b        1  -        1
+      discuss  1  0        -
+
+    a is level with b:
+      no chain leads from a to b
+      no chain leads from b to a
+
+    b outranks discuss:
+      strength 1: b beats discuss 1-0
+      no chain leads from discuss to b
+    """
+}
+
+test "a title can't control the terminal" {
+  vote = Vote { ..vote_of("discuss", [(1, "discuss")]), title: "a\u{1b}[2J" }
+  expect heading(vote) == "a\u{fffd}[2J (1 ballot)"
+}
+
+expect listed(["a", "b", "c"]) == "a, b and c"
