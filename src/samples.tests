@@ -56,3 +56,27 @@ pub type Cells = [[Mark; 5]; 5]
 pub fn counts_from(cells: Cells) -> Grid {
   Grid.filled_by(5, (a, b) => if a == b { 0 } else { Size(cells[a][b]) })
 }
+
+// Each of these votes has a winner that changes for one cause alone.
+
+pub fn unranked_vote() -> Vote { vote_of("a b discuss", [(3, "a"), (2, "b > a > discuss")]) }
+
+pub fn circular_vote() -> Vote {
+  vote_of("a b c d discuss", [
+    (3, "a > b > discuss > d > c"),
+    (2, "d > c > b > a > discuss"),
+    (2, "discuss > c > d > a > b"),
+  ])
+}
+
+pub fn evenly_split_vote() -> Vote {
+  vote_of("a b discuss", [(1, "a > b > discuss"), (1, "b > a > discuss")])
+}
+
+pub fn drawn_vote() -> Vote {
+  vote_of("a b c discuss", [
+    (2, "a > b > c > discuss"),
+    (1, "c > discuss > a > b"),
+    (1, "b > c > discuss > a"),
+  ])
+}

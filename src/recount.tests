@@ -1,0 +1,91 @@
+import ./legacy { Legacy }
+import ./samples { Sheets, vote_from, vote_of }
+import ./vote { Ballot }
+
+fn recount_of(vote: Vote) -> Recount { Recount.new(vote, Legacy.tally(vote)) }
+
+fn findings(vote: Vote) -> Text {
+  recount = recount_of(vote)
+  winners = vote.names(recount.tally.winners).join(" ")
+  "{vote.options[recount.past.winner]} -> {winners}: {recount.causes().map(cause => cause.name).join(" ")}"
+}
+
+test "each cause can change a winner by itself" {
+  expect findings(samples.unranked_vote()) == "b -> a: unranked"
+  expect findings(samples.circular_vote()) == "d -> a: circle"
+  expect findings(samples.evenly_split_vote()) == "a -> a b: listing_order"
+  expect findings(samples.drawn_vote()) == "b -> a: draws"
+}
+
+test "a winner that stays can still have depended on something" {
+  groups = [(3, "a > b > discuss"), (2, "b > discuss > a"), (2, "discuss > a > b")]
+  expect findings(vote_of("a b discuss", groups)) == "a -> a: circle listing_order"
+}
+
+test "unranked options and circles aren't blamed when they made no difference" {
+  expect findings(vote_of("a b discuss", [(2, "a > b > discuss"), (1, "b")])) == "a -> a: "
+  circle_of_losers = [
+    (1, "discuss > a > b > c"),
+    (1, "discuss > b > c > a"),
+    (1, "discuss > c > a > b"),
+  ]
+  expect findings(vote_of("a b c discuss", circle_of_losers)) == "discuss -> discuss: "
+}
+
+test "unranked options can matter only through the strengths of a circle" {
+  // The last two ballots raise b's victory over discuss from the weakest of the three.
+  groups = [
+    (3, "a > b > discuss"),
+    (2, "b > discuss > a"),
+    (4, "discuss > a > b"),
+    (2, "b"),
+    (2, "a = discuss"),
+  ]
+  recount = recount_of(vote_of("a b discuss", groups))
+  expect recount.old_leaders == recount.leaders_with_unranked
+  expect recount.depended_on(:unranked)
+}
+
+expect findings(vote_of("a discuss", [])) == "a -> a discuss: listing_order"
+
+// The options that the old module itself picks, as each in turn is moved to the top of the list.
+fn old_winners_by_listing(vote: Vote) -> Set<Text> {
+  Set.of(vote.options.map(first => {
+    options = [first] + vote.options.filter(option => option != first)
+    options[Legacy.tally(Vote { ..vote, options }).winner]
+  }))
+}
+
+fn with_unranked_written_last(vote: Vote) -> Vote {
+  ballots = vote.ballots.map(ballot => {
+    unranked = vote.options.filter(option => not ballot.ranking.any(tier => tier.has(option)))
+    Ballot { ..ballot, ranking: ballot.ranking + [unranked] }
+  })
+
+  Vote { ..vote, ballots }
+}
+
+test "listing order is blamed just when relisting changes the old module's winner" (
+  sheets: Sheets,
+) {
+  vote = vote_from(sheets)
+  expect recount_of(vote).depended_on(:listing_order) == (old_winners_by_listing(vote).size > 1)
+}
+
+test "unranked options are blamed if writing them last changes the old module's winners" (
+  sheets: Sheets,
+) {
+  vote = vote_from(sheets)
+  completed = with_unranked_written_last(vote)
+  if old_winners_by_listing(vote) != old_winners_by_listing(completed) {
+    expect recount_of(vote).depended_on(:unranked)
+  }
+
+  expect not recount_of(completed).depended_on(:unranked)
+  expect recount_of(completed).tally == recount_of(vote).tally
+}
+
+test "every changed winner has a cause" (sheets: Sheets) {
+  recount = recount_of(vote_from(sheets))
+  expect not recount.has_changed() or not recount.causes().is_empty()
+}
