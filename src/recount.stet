@@ -1,9 +1,12 @@
 // Compares a vote's old result with its new one, and works out what the result depended on.
+import ./chains
 import ./grid { Grid }
 import ./head_to_head { beats }
 import ./legacy { OldResult }
 import ./schulze { Tally }
 import ./vote { Vote }
+
+part proofs/recount
 
 pub table Cause | label: Str {
   unranked      | "unranked options"
@@ -21,8 +24,30 @@ pub type Recount {
   pub readonly leaders_with_unranked: List<Size>,     // The old method, on the new counts
   pub readonly winners_without_unranked: List<Size>,  // The new method, on the old counts
 }
+  claim schulze.is_right(@tally) and @tally.counts.size() > 0
+  claim @old_leaders.size > 0 and @old_leaders[0] == @past.winner
+  claim are_leaders(@past.counts, @old_leaders)
+    and are_leaders(@tally.counts, @leaders_with_unranked)
+
+spec fn victory_count(counts: Grid, option: Int) -> Int {
+  range_list(0, counts.size()).count(rival => counts.at(option, rival) > counts.at(rival, option))
+}
+
+spec fn are_leaders(counts: Grid, options: [Size]) -> Bool {
+  (every leader in options { leader < counts.size() })
+    and (every i in 1..options.size { options[i - 1] < options[i] })
+    and every option in 0..counts.size() { options.has(option) == leads(counts, option) }
+}
+
+spec fn leads(counts: Grid, option: Int) -> Bool {
+  every rival in 0..counts.size() {
+    victory_count(counts, rival) <= victory_count(counts, option)
+  }
+}
 
 pub fn Recount.new(vote: Vote, past: OldResult) -> Recount {
+  claim result.past == past and schulze.is_tally_of(vote, result.tally)
+
   tally = schulze.tally(vote)
   old_leaders = leaders(past.counts)
   if old_leaders.first() != past.winner { panic("the old module picks the first of its leaders") }
@@ -38,13 +63,24 @@ pub fn Recount.new(vote: Vote, past: OldResult) -> Recount {
 
 // The options that win the most contests.
 fn leaders(counts: Grid) -> List<Size> {
+  claim are_leaders(counts, result)
+
   won = List.filled_by(counts.size(), option => contests_won(counts, option))
-  List
-    .filled_by(counts.size(), option => Size(option))
-    .filter(option => won.all(other => other <= won[option]))
+  var options = List<Size>()
+  for option in 0..counts.size() {
+    invariant every leader in options { leader < option }
+    invariant every i in 1..options.size { options[i - 1] < options[i] }
+    invariant every earlier in 0..option { options.has(earlier) == leads(counts, earlier) }
+
+    if won.all(other => other <= won[option]) { options.push(option) }
+  }
+
+  options
 }
 
 pub fn contests_won(counts: Grid, option: Int) -> Size {
+  claim result == victory_count(counts, option)
+
   var won: Size = 0
   for rival in 0..counts.size() {
     if beats(counts, option, rival) { won += 1 }
@@ -68,13 +104,39 @@ pub fn Recount.depended_on(self, cause: Cause) -> Bool {
   }
 }
 
-pub fn Recount.causes(self) -> List<Cause> { Cause.all.filter(cause => @depended_on(cause)) }
+pub fn Recount.causes(self) -> List<Cause> {
+  // No change goes unexplained.
+  claim if @has_changed() { not result.is_empty() }
+
+  // A circle is only blamed if a chain of victories leads from a winner back to that winner.
+  claim if result.has(:circle) {
+    any winner in @tally.winners { chains.has_chain(@tally.counts, winner, winner, 1) }
+  }
+
+  proof if @lost_contest() is some(contest) {
+    defeat_of_a_winner_is_on_a_circle(@tally, contest.winner, contest.rival)
+  } else if @drawn_contest() is none {
+    methods_agree_without_defeats_or_draws(self)
+  }
+
+  Cause.all.filter(cause => @depended_on(cause))
+}
 
 pub data Contest { winner: Size, rival: Size }
 
 // A contest that one of the winners lost. Only a chain back to the rival makes up for that, so the
 // two are on a circle. A circle among the losers doesn't matter.
 pub fn Recount.lost_contest(self) -> Contest? {
+  claim if result is some(contest) {
+    @tally.winners.has(contest.winner)
+      and contest.rival < @tally.counts.size()
+      and beats(@tally.counts, contest.rival, contest.winner)
+  } else {
+    every winner in @tally.winners {
+      every rival in 0..@tally.counts.size() { not beats(@tally.counts, rival, winner) }
+    }
+  }
+
   for winner in @tally.winners {
     for rival in 0..@tally.counts.size() {
       if beats(@tally.counts, rival, winner) { return Contest { winner, rival } }
@@ -86,12 +148,19 @@ pub fn Recount.lost_contest(self) -> Contest? {
 
 // A contest that one of the winners drew.
 pub fn Recount.drawn_contest(self) -> Contest? {
+  claim if result is none {
+    every winner in @tally.winners {
+      every rival in 0..@tally.counts.size() { not is_drawn(@tally.counts, winner, rival) }
+    }
+  }
+
   for winner in @tally.winners {
     for rival in 0..@tally.counts.size() {
-      is_drawn = @tally.counts.at(winner, rival) == @tally.counts.at(rival, winner)
-      if rival != winner and is_drawn { return Contest { winner, rival } }
+      if is_drawn(@tally.counts, winner, rival) { return Contest { winner, rival } }
     }
   }
 
   none
 }
+
+fn is_drawn(counts: Grid, a: Int, b: Int) -> Bool { a != b and counts.at(a, b) == counts.at(b, a) }
