@@ -33,15 +33,7 @@ test "unranked options and circles aren't blamed when they made no difference" {
 }
 
 test "unranked options can matter only through the strengths of a circle" {
-  // The last two ballots raise b's victory over discuss from the weakest of the three.
-  groups = [
-    (3, "a > b > discuss"),
-    (2, "b > discuss > a"),
-    (4, "discuss > a > b"),
-    (2, "b"),
-    (2, "a = discuss"),
-  ]
-  recount = recount_of(vote_of("a b discuss", groups))
+  recount = recount_of(samples.reweighted_circle_vote())
   expect recount.old_leaders == recount.leaders_with_unranked
   expect recount.depended_on(:unranked)
 }

@@ -57,6 +57,17 @@ pub fn counts_from(cells: Cells) -> Grid {
   Grid.filled_by(5, (a, b) => if a == b { 0 } else { Size(cells[a][b]) })
 }
 
+// The same circle under both ways of counting, but with a different victory as its weakest.
+pub fn reweighted_circle_vote() -> Vote {
+  vote_of("a b discuss", [
+    (3, "a > b > discuss"),
+    (2, "b > discuss > a"),
+    (4, "discuss > a > b"),
+    (2, "b"),
+    (2, "a = discuss"),
+  ])
+}
+
 // Each of these votes has a winner that changes for one cause alone.
 
 pub fn unranked_vote() -> Vote { vote_of("a b discuss", [(3, "a"), (2, "b > a > discuss")]) }

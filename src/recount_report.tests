@@ -1,0 +1,88 @@
+import ./legacy { Legacy }
+import ./samples { Sheets, vote_from, vote_of }
+
+fn lines_of(vote: Vote) -> List<Text> { describe(vote, Recount.new(vote, Legacy.tally(vote))) }
+
+test "a change by unranked options shows the old counts and the new" {
+  expect lines_of(samples.unranked_vote()).join("\n") == """
+    Changed: from b to a
+    Depended on unranked options: with them counted last, the old tally gives a.
+    Ballots that put the row above the column, with unranked options ignored:
+               a  b  discuss
+      a        -  0        2
+      b        2  -        2
+      discuss  0  0        -
+      contests won: a 1, b 2, discuss 0
+    Ballots that put the row above the column, with unranked options last:
+               a  b  discuss
+      a        -  3        5
+      b        2  -        2
+      discuss  0  0        -
+      contests won: a 2, b 1, discuss 0
+    a outranks b:
+      strength 3: a beats b 3-2
+      no chain leads from b to a
+    """
+}
+
+test "a change by a circle shows the circle and both chains" {
+  expect lines_of(samples.circular_vote()).join("\n") == """
+    Changed: from d to a
+    Depended on circular preferences: a beats discuss 5-2, discuss beats c 5-2, c beats a 4-3.
+    Ballots that put the row above the column, in both tallies:
+               a  b  c  d  discuss
+      a        -  5  3  3        5
+      b        2  -  3  3        5
+      c        4  4  -  2        2
+      d        4  4  5  -        2
+      discuss  2  2  5  5        -
+      contests won: a 2, b 1, c 2, d 3, discuss 2
+    a outranks d:
+      strength 5: a beats discuss 5-2, discuss beats d 5-2
+      strength 4: d beats a 4-3
+    """
+}
+
+test "a tie that listing order hid is reported as a tie" {
+  lines = lines_of(samples.evenly_split_vote())
+  expect lines[0] == "Changed: from a to a tie between a and b"
+  expect lines[1]
+    == "Depended on listing order: a and b shared the old tally's lead, and a was listed first."
+  expect lines.has("b is level with a:")
+}
+
+test "a change by draws names one" {
+  expect lines_of(samples.drawn_vote())[1]
+    == "Depended on drawn contests: a is unbeaten, but draws 2-2 with c, and the old tally scores a draw like a defeat."
+}
+
+test "unranked options that only change a circle's strengths are explained" {
+  expect lines_of(samples.reweighted_circle_vote())[1]
+    == "Depended on unranked options: with them ignored, the Schulze method gives discuss."
+}
+
+test "an unchanged winner gets no tables" {
+  expect lines_of(vote_of("a discuss", [(1, "a > discuss")])) == ["Unchanged: a"]
+}
+
+test "every change has a cause, counts and chains, which outrank an old winner that lost" (
+  sheets: Sheets,
+) {
+  vote = vote_from(sheets)
+  past = Legacy.tally(vote)
+  recounted = Recount.new(vote, past)
+  report = describe(vote, recounted).join("\n")
+  if recounted.tally.winners == [past.winner] {
+    expect report.starts_with("Unchanged")
+    return
+  }
+
+  old_winner = vote.options[past.winner]
+  expect report.contains("Depended on") and report.contains("contests won")
+  expect report.contains(" outranks {old_winner}:") != recounted.tally.winners.has(past.winner)
+  for name in vote.names(recounted.tally.winners) {
+    expect name == old_winner
+      or report.contains("\n{name} outranks")
+      or report.contains("\n{name} is level")
+  }
+}
