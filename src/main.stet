@@ -1,14 +1,21 @@
 // The council command: it reads the command line and the files, and prints the reports.
 import cli
 import io
-import ./explain
+import printf
+import ./explain { indented }
 import ./legacy { Legacy, Mistake }
+import ./recount { Recount }
+import ./recount_report
 import ./schulze
+import ./summary { Summary }
 import ./vote { Vote }
 
 // Tallies a council's ranked ballots by the Schulze method.
 type Command =
   | tally(file: cli.File)  // find the winners of a saved vote
+  | recount(files: Files)  // compare saved votes' old and new results
+
+type Files = List<cli.File> where it.size > 0
 
 Command is cli.Cli
 
@@ -34,9 +41,31 @@ fn tally(file: cli.File) -> u8 {
   0
 }
 
+// One bad file doesn't stop the others from being recounted.
+fn recount_saved(files: [cli.File]) -> u8 {
+  var summary = Summary.new(), skipped = 0
+  for file in files {
+    vote = read_vote(file) else {
+      skipped += 1
+      continue
+    }
+
+    recount = Recount.new(vote, Legacy.tally(vote))
+    summary.add(recount)
+    Console.print("{printf.replace_control_chars(file.text())}: {explain.heading(vote)}")
+    print(indented(recount_report.describe(vote, recount)) + [""])
+  }
+
+  print(summary.lines())
+  if skipped == 0 { return 0 }
+  Console.print("Left out {skipped.with_noun("file", "files")} that couldn't be read.")
+  1
+}
+
 fn main() -> u8 {
   command = cli.read<Command>("council") catch e { return cli.report(e) }
   match command {
     :tally(file) => tally(file)
+    :recount(files) => recount_saved(files)
   }
 }

@@ -42,6 +42,48 @@ test "a file that can't be used is named, and nothing is tallied" with scenarios
 
 test "a wrong command line exits with 2" with scenarios {
   with_tool(() => {
-    expect run_command(each("", "tally", "elect lunch")).exit_code == 2
+    expect run_command(each("", "tally", "recount", "elect lunch")).exit_code == 2
+  })
+}
+
+const saved_votes = embed "../votes/"
+
+test "saved votes are recounted in order, and added up" with scenarios {
+  with_tool(() => {
+    for (name, contents) in saved_votes { write_file(name, contents) }
+    run = run_command("recount build-system.vote forge.vote license.vote releases.vote")
+    expect run.exit_code == 0 and run.stderr == ""
+
+    verdicts =
+      run.stdout.lines().filter(line => line.contains(".vote") or line.contains("hanged: "))
+    expect verdicts.join("\n") == """
+      build-system.vote: Which build system? (5 ballots)
+        Changed: from cmake to meson
+      forge.vote: Where should the code live? (7 ballots)
+        Changed: from sourcehut to forgejo
+      license.vote: Which license for the manual? (5 ballots)
+        Unchanged: cc-by
+      releases.vote: How often should we release? (4 ballots)
+        Changed: from monthly to a tie between monthly and quarterly
+      """
+    expect run.stdout.lines().last_items(6).join("\n") == """
+      Recounted 4 votes: 3 changed, 1 tied.
+        depended on           changed  unchanged
+        unranked options            1          1
+        circular preferences        1          0
+        listing order               1          1
+        drawn contests              0          0
+      """
+  })
+}
+
+test "a recount goes on past a bad file, and says that it's incomplete" with scenarios {
+  with_tool(() => {
+    write_file("bad", lunch + "bo: pie\n")
+    run = run_command("recount bad lunch")
+    expect run.exit_code == 1 and run.stderr == "council: bad:4: 'pie' isn't one of the options\n"
+    expect run.stdout.starts_with("lunch: Lunch (1 ballot)\n  Unchanged: soup\n")
+    expect run.stdout.contains("Recounted 1 vote: 0 changed, 0 tied.")
+    expect run.stdout.ends_with("Left out 1 file that couldn't be read.\n")
   })
 }
