@@ -33,9 +33,11 @@ fn reason(vote: Vote, recount: Recount, cause: Cause) -> Text {
 
 fn unranked_reason(vote: Vote, recount: Recount) -> Text {
   if recount.old_leaders != recount.leaders_with_unranked {
-    "with them counted last, the old tally gives {outcome(vote, recount.leaders_with_unranked)}"
+    "counting them last turns the old tally from {outcome(vote, recount.old_leaders)} "
+      + "to {outcome(vote, recount.leaders_with_unranked)}"
   } else {
-    "with them ignored, the Schulze method gives {outcome(vote, recount.winners_without_unranked)}"
+    "counting them last turns the Schulze result from "
+      + "{outcome(vote, recount.winners_without_unranked)} to {outcome(vote, recount.tally.winners)}"
   }
 }
 

@@ -6,7 +6,7 @@ fn lines_of(vote: Vote) -> List<Text> { describe(vote, Recount.new(vote, Legacy.
 test "a change by unranked options shows the old counts and the new" {
   expect lines_of(samples.unranked_vote()).join("\n") == """
     Changed: from b to a
-    Depended on unranked options: with them counted last, the old tally gives a.
+    Depended on unranked options: counting them last turns the old tally from b to a.
     Ballots that put the row above the column, with unranked options ignored:
                a  b  discuss
       a        -  0        2
@@ -58,7 +58,7 @@ test "a change by draws names one" {
 
 test "unranked options that only change a circle's strengths are explained" {
   expect lines_of(samples.reweighted_circle_vote())[1]
-    == "Depended on unranked options: with them ignored, the Schulze method gives discuss."
+    == "Depended on unranked options: counting them last turns the Schulze result from discuss to a."
 }
 
 test "an unchanged winner gets no tables" {
