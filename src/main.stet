@@ -3,6 +3,7 @@ import cli
 import io
 import printf
 import ./explain { indented }
+import ./generate { Council }
 import ./legacy { Legacy, Mistake }
 import ./recount { Recount }
 import ./recount_report
@@ -14,10 +15,20 @@ import ./vote { Vote }
 type Command =
   | tally(file: cli.File)  // find the winners of a saved vote
   | recount(files: Files)  // compare saved votes' old and new results
+  | simulate(Simulation)   // do the same for generated votes
 
 type Files = List<cli.File> where it.size > 0
 
+data Simulation {
+  votes: Size = 10,     // how many votes to generate
+  proposals: Size = 4,  // how many proposals each has, besides "discuss"
+  voters: Size = 9,     // how many ballots each has
+  seed: Int = 1,        // the same seed gives the same votes
+  summary: Bool,        // print only the totals
+}
+
 Command is cli.Cli
+Simulation is cli.Cli
 
 // Returns none if the file can't be used, after saying why.
 fn read_vote(file: cli.File) -> Vote? {
@@ -62,10 +73,30 @@ fn recount_saved(files: [cli.File]) -> u8 {
   1
 }
 
+// A changed vote is printed with its ballots, so that it can be checked by hand or saved.
+fn recount_generated(simulation: Simulation) -> u8 {
+  council = Council { proposals: simulation.proposals, voters: simulation.voters }
+  var summary = Summary.new()
+  for number in 1..=simulation.votes {
+    text = generate.vote_text(council, simulation.seed, number)
+    vote = Legacy.parse(text) catch _ { panic("a generated vote has no mistakes") }
+    recount = Recount.new(vote, Legacy.tally(vote))
+    summary.add(recount)
+    if recount.has_changed() and not simulation.summary {
+      Console.print(text)
+      print(indented(recount_report.describe(vote, recount)) + [""])
+    }
+  }
+
+  print(summary.lines())
+  0
+}
+
 fn main() -> u8 {
   command = cli.read<Command>("council") catch e { return cli.report(e) }
   match command {
     :tally(file) => tally(file)
     :recount(files) => recount_saved(files)
+    :simulate(simulation) => recount_generated(simulation)
   }
 }

@@ -42,7 +42,9 @@ test "a file that can't be used is named, and nothing is tallied" with scenarios
 
 test "a wrong command line exits with 2" with scenarios {
   with_tool(() => {
-    expect run_command(each("", "tally", "recount", "elect lunch")).exit_code == 2
+    expect run_command(
+      each("", "tally", "recount", "elect lunch", "simulate --votes many", "simulate --voters -1")
+    ).exit_code == 2
   })
 }
 
@@ -85,5 +87,33 @@ test "a recount goes on past a bad file, and says that it's incomplete" with sce
     expect run.stdout.starts_with("lunch: Lunch (1 ballot)\n  Unchanged: soup\n")
     expect run.stdout.contains("Recounted 1 vote: 0 changed, 0 tied.")
     expect run.stdout.ends_with("Left out 1 file that couldn't be read.\n")
+  })
+}
+
+test "a seed repeats its votes, and --summary prints just their totals" with scenarios {
+  with_tool(() => {
+    full = run_command("simulate --votes 30 --seed 7").stdout
+    totals = run_command("simulate --votes 30 --seed 7 --summary").stdout
+    changed = full.count("Changed: ")
+    expect changed > 0 and totals.starts_with("Recounted 30 votes: {changed} changed")
+    expect full.ends_with(totals) and full == run_command("simulate --votes 30 --seed 7").stdout
+    expect totals != run_command("simulate --votes 30 --seed 8 --summary").stdout
+  })
+}
+
+test "a generated vote that's saved is recounted in the same way" with scenarios {
+  with_tool(() => {
+    paragraphs = run_command("simulate").stdout.split_text("\n\n").map(part => Text(part))
+    write_file("saved", paragraphs[0])
+    expect paragraphs[1].starts_with("  Changed: ")
+    expect run_command("recount saved").stdout.contains(" (9 ballots)\n{paragraphs[1]}\n\n")
+  })
+}
+
+test "a council with no proposals or no voters still has a result" with scenarios {
+  with_tool(() => {
+    expect run_command("simulate --proposals 0").stdout.contains("10 votes: 0 changed, 0 tied.")
+    expect run_command("simulate --voters 0").stdout.contains("10 votes: 10 changed, 10 tied.")
+    expect run_command("simulate --votes 0").stdout.contains("0 votes: 0 changed, 0 tied.")
   })
 }
