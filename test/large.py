@@ -1,0 +1,55 @@
+#!/usr/bin/env python3
+"""Runs the built program, $PROGRAM, on votes far larger than any council's."""
+
+import os
+import random
+import subprocess
+from pathlib import Path
+
+rng = random.Random(1)
+
+
+def council(*arguments):
+    command = [os.environ["PROGRAM"], *arguments]
+    return subprocess.run(command, check=True, capture_output=True, text=True).stdout.splitlines()
+
+
+def save(options, rankings):
+    ballots = "".join(f"v{i}: {' > '.join(ranking)}\n" for i, ranking in enumerate(rankings))
+    Path("large.vote").write_text(f"vote: Large\noptions: {', '.join(options)}\n{ballots}")
+
+
+def one_long_circle():
+    """Every rotation of 300 options is a tie, until one more ballot favors o0 over all of them."""
+    options = [f"o{i}" for i in range(300)]
+    rankings = [options[i:] + options[:i] for i in range(300)]
+    save(options, rankings)
+    tie = f"a tie between {', '.join(options[:-1])} and o299"
+    assert council("recount", "large.vote")[1] == f"  Changed: from o0 to {tie}"
+
+    rankings.append(options)
+    rng.shuffle(rankings)
+    save(rng.sample(options, 300), rankings)
+    assert council("tally", "large.vote")[1] == "Winner: o0"
+
+
+def many_ballots():
+    """One ballot in 100,001 decides the vote, and the old tally ignores it."""
+    save(["a", "b"], [["a", "b"], ["b", "a"]] * 50_000 + [["b"]])
+    report = council("recount", "large.vote")
+    assert report[1] == "  Changed: from a to b"
+    assert "    strength 50001: b beats a 50001-50000" in report
+
+
+def many_votes():
+    """Some of the changes have each cause, and every one of them is explained."""
+    report = council("simulate", "--votes", "10000")
+    changes = [i for i, line in enumerate(report) if line.startswith("  Changed: ")]
+    assert report[-6].startswith(f"Recounted 10,000 votes: {len(changes):,} changed")
+    assert all(report[i + 1].startswith("  Depended on ") for i in changes)
+    assert all(row.split()[-2] != "0" for row in report[-4:])
+
+
+one_long_circle()
+many_ballots()
+many_votes()
