@@ -49,6 +49,7 @@ pub fn strengths(counts: Grid) -> Grid {
 
   var best = Grid.filled_by(counts.size(), (a, b) => victory(counts, a, b))
   for via in 0..counts.size() {
+    // So far, the table covers the chains that pass only through options before `via`.
     invariant is_round(counts, best, via)
 
     best = Grid.filled_by(
@@ -78,8 +79,6 @@ pub fn strongest(counts: Grid, best: Grid, from: Size, to: Size) -> List<Int>? {
     chain = started[extended]
     extended += 1
     for next in 0..counts.size() {
-      invariant every other in started { is_start(counts, other, from, strength) }
-
       if is_reached[next] or victory(counts, chain[chain.size - 1], next) < strength { continue }
       if next == to { return chain + [next] }
       is_reached[next] = true

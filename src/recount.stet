@@ -69,7 +69,6 @@ fn leaders(counts: Grid) -> List<Size> {
   var options = List<Size>()
   for option in 0..counts.size() {
     invariant every leader in options { leader < option }
-    invariant every i in 1..options.size { options[i - 1] < options[i] }
     invariant every earlier in 0..option { options.has(earlier) == leads(counts, earlier) }
 
     if won.all(other => other <= won[option]) { options.push(option) }

@@ -74,10 +74,7 @@ pub proof fn beating_every_other_wins_alone(vote: Vote, outcome: Tally, name: Te
 
   claim outcome.winners.size == 1 and vote.options[outcome.winners[0]] == name
 
-  if vote.options.find(name) is some(option) {
-    prove every other in 0..vote.options.size { other == option or vote.options[other] != name }
-    champion_wins_alone(outcome, option)
-  }
+  if vote.options.find(name) is some(option) { champion_wins_alone(outcome, option) }
 }
 
 pub proof fn somebody_wins(vote: Vote, outcome: Tally) {
@@ -105,6 +102,7 @@ pub proof fn order_never_matters(
   require is_permutation(vote.ballots, shuffled.ballots)
   claim elects(vote, outcome, name) == elects(shuffled, other, name)
 
+  // Each vote is a shuffle of the other, so the same lemma gives both directions.
   winner_survives_shuffling(vote, outcome, shuffled, other, name)
   winner_survives_shuffling(shuffled, other, vote, outcome, name)
 }

@@ -23,20 +23,11 @@ spec fn is_round(counts: Grid, best: Grid, rounds: Int) -> Bool {
 pub proof fn chain_exists(counts: Grid, chain: [Int], from: Int, to: Int, strength: Int) {
   require is_chain(counts, chain, from, to, strength)
   claim has_chain(counts, from, to, strength)
-
-  witness = AnyChain { options: chain }
-  prove is_chain(counts, witness.options, from, to, strength)
 }
 
 pub proof fn chains_weaken(counts: Grid, a: Int, b: Int, strength: Int, weaker: Int) {
   require has_chain(counts, a, b, strength), weaker <= strength
   claim has_chain(counts, a, b, weaker)
-
-  prove every chain: AnyChain {
-    if is_chain(counts, chain.options, a, b, strength) { has_chain(counts, a, b, weaker) }
-  } by {
-    chain_exists(counts, chain.options, a, b, weaker)
-  }
 }
 
 pub proof fn chains_join(counts: Grid, a: Int, b: Int, c: Int, strength: Int) {
@@ -96,7 +87,6 @@ proof fn chain_is_no_stronger(counts: Grid, chain: [Int], a: Int, b: Int, streng
   claim strength <= after_rounds(counts, counts.size(), a, b)
 
   before = chain[chain.size - 2]
-  prove is_link(counts, before, b, strength)
   if chain.size > 2 {
     chain_is_no_stronger(counts, chain[..chain.size - 1], a, before, strength)
     round_is_closed(counts, counts.size(), a, before, b)

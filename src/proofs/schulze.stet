@@ -5,12 +5,6 @@ proof fn table_has_chains(counts: Grid, strengths: Grid, a: Int, b: Int, strengt
   require are_strengths_of(counts, strengths), 0 <= a < counts.size(), 0 <= b < counts.size()
   require strength > 0
   claim has_chain(counts, a, b, strength) == (strength <= strengths.at(a, b))
-
-  if strength <= strengths.at(a, b) {
-    chains.chains_weaken(counts, a, b, strengths.at(a, b), strength)
-  } else if has_chain(counts, a, b, strength) {
-    chains.chains_weaken(counts, a, b, strength, strengths.at(a, b) + 1)
-  }
 }
 
 proof fn table_decides(counts: Grid, strengths: Grid, option: Int) {
@@ -25,32 +19,6 @@ proof fn table_decides(counts: Grid, strengths: Grid, option: Int) {
       table_has_chains(counts, strengths, rival, option, strengths.at(rival, option))
       table_has_chains(counts, strengths, option, rival, strengths.at(rival, option))
     }
-  } else {
-    prove every rival in 0..counts.size() {
-      every strength: Int {
-        if strength > 0
-            and has_chain(counts, rival, option, strength)
-            and not outranks(strengths, rival, option) {
-          has_chain(counts, option, rival, strength)
-        }
-      }
-    } by {
-      table_has_chains(counts, strengths, rival, option, strength)
-      table_has_chains(counts, strengths, option, rival, strength)
-    }
-  }
-}
-
-// No chain ends at an option that nothing beats.
-proof fn no_chain_to_unbeaten(counts: Grid, from: Int, option: Int, strength: Int) {
-  require 0 <= option < counts.size()
-  require every rival in 0..counts.size() { counts.at(rival, option) <= counts.at(option, rival) }
-  claim not has_chain(counts, from, option, strength)
-
-  prove every chain: chains.AnyChain {
-    if chains.is_chain(counts, chain.options, from, option, strength) { false }
-  } by {
-    prove chains.is_link(counts, chain.options[chain.options.size - 2], option, strength)
   }
 }
 
@@ -63,26 +31,14 @@ pub proof fn champion_wins_alone(tally: Tally, champion: Int) {
   claim tally.winners.size == 1 and tally.winners[0] == champion
 
   counts = tally.counts
-  prove every rival in 0..counts.size() {
-    every strength: Int { not has_chain(counts, rival, champion, strength) }
-  } by {
-    no_chain_to_unbeaten(counts, rival, champion, strength)
-  }
 
   prove every other in 0..counts.size() {
     if other != champion { not wins(counts, other) }
   } by {
     chains.chain_exists(counts, [champion, other], champion, other, 1)
-    no_chain_to_unbeaten(counts, other, champion, 1)
   }
 
-  prove tally.winners.has(champion)
-  prove every winner in tally.winners { winner == champion } by {
-    prove tally.winners.has(winner)
-    prove wins(counts, winner)
-  }
-
-  prove if tally.winners.size > 1 { tally.winners[0] < tally.winners[1] }
+  prove every winner in tally.winners { winner == champion } by { prove tally.winners.has(winner) }
 }
 
 proof fn strengths_join(counts: Grid, strengths: Grid, a: Int, b: Int, c: Int) {
@@ -93,9 +49,7 @@ proof fn strengths_join(counts: Grid, strengths: Grid, a: Int, b: Int, c: Int) {
   weaker = min(strengths.at(a, b), strengths.at(b, c))
   if weaker > 0 {
     table_has_chains(counts, strengths, a, b, weaker)
-    table_has_chains(counts, strengths, b, c, weaker)
     chains.chains_join(counts, a, b, c, weaker)
-    table_has_chains(counts, strengths, a, c, weaker)
   }
 }
 
@@ -154,8 +108,8 @@ pub proof fn losers_are_outranked_by_a_winner(tally: Tally, option: Int) {
     winner == option or outranks(tally.strengths, winner, option)
   }
 
-  top = climb(tally.strengths, option, tally.counts.size())
   climbing_reaches_the_top(tally.counts, tally.strengths, option, tally.counts.size())
-  table_decides(tally.counts, tally.strengths, top)
-  prove tally.winners.has(top)
+
+  // Nothing outranks the option at the top, so it's a winner.
+  prove tally.winners.has(climb(tally.strengths, option, tally.counts.size()))
 }

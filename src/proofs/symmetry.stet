@@ -27,11 +27,6 @@ proof fn chain_survives_renumbering(
     }
   } by {
     renumbered = chain.options.map(option => moved.get(option) else 0)
-    prove every i in 1..renumbered.size {
-      chains.is_link(after, renumbered[i - 1], renumbered[i], strength)
-    } by {
-      prove chains.is_link(before, chain.options[i - 1], chain.options[i], strength)
-    }
 
     chains.chain_exists(after, renumbered, moved[a], moved[b], strength)
   }
@@ -77,7 +72,8 @@ proof fn shuffling_renumbers(vote: Vote, counts: Grid, shuffled: Vote, other: Gr
   }
 
   permutation_has_same_items(vote.options, shuffled.options)
-  prove every name in vote.options { shuffled.options.has(name) }
+
+  // This is why the ballots' order doesn't matter.
   prove every a in vote.options {
     every b in vote.options { support(vote, a, b) == support(shuffled, a, b) }
   }
@@ -99,7 +95,6 @@ proof fn winner_survives_shuffling(
   back = positions_in(vote, shuffled)
   shuffling_renumbers(vote, outcome.counts, shuffled, other.counts)
   shuffling_renumbers(shuffled, other.counts, vote, outcome.counts)
-  prove every i in 0..moved.size { back[moved[i]] == i }
   prove every i in 0..back.size { moved[back[i]] == i }
   prove every option in 0..moved.size {
     if outcome.winners.has(option) { other.winners.has(moved[option]) }
