@@ -21,3 +21,17 @@
 5. Circular preferences are settled by the strongest chains of victories.
 6. Every changed winner is explained, with a cause, and with counts and chains that are true.
 7. Keeping on discussing is an option in every vote.
+
+## Other rules
+- A sole old winner that's now one of several counts as changed.
+- Circles and draws are judged on the new counts. A circle among losers alone isn't reported.
+- A vote with no ballots, or only blank ones, is a tie between all its options.
+- One mistake refuses the whole file, so no ballot is dropped silently. Mistakes include an unknown
+  option, an option that's ranked twice, and a voter who votes twice.
+- `recount` goes on past a refused file, and says below its totals how many it left out.
+- An option's name is one word, without `>`, `=` or a comma, and ballots must spell it exactly.
+- Two options, or two voters, can't have names that differ only in case, spacing or how an accent
+  was typed. No voter can be named `vote` or `options`.
+- `simulate` prints only the changed votes, each with its ballots in the form of a saved vote.
+- Generated voters choose independently and at random, so close votes are commoner than in a real
+  council. Half rank everything, and the rest stop at a random place.
