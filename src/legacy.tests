@@ -1,3 +1,4 @@
+import ./samples { Sheets, saved_text, vote_from }
 import ./vote { Ballot }
 
 test "a vote is parsed by the old module" {
@@ -31,4 +32,20 @@ test "any text is parsed and tallied, or else refused" (options: Text, ballots: 
   }
 
   expect Legacy.tally(vote).winner < vote.options.size
+}
+
+test "a vote that's saved is read back with every ballot as it was cast" (sheets: Sheets) {
+  vote = vote_from(sheets)
+  expect Legacy.parse(saved_text(vote)) == vote
+}
+
+test "the old counts follow the marks on each ballot that ranks both options" (sheets: Sheets) {
+  counts = Legacy.tally(vote_from(sheets)).counts
+  for a in 0..5 {
+    for b in 0..5 {
+      expect counts.at(a, b) == sheets.count(
+        marks => marks[a] is some(mark) and marks[b] is some(other) and mark < other
+      )
+    }
+  }
 }

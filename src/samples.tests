@@ -15,6 +15,16 @@ pub fn vote_of(options: Str, groups: [(Int, Str)]) -> Vote {
   Vote { title: "Test", options: options.words().map(name => Text(name)), ballots }
 }
 
+// Writes a vote as it would be in a file.
+pub fn saved_text(vote: Vote) -> Text {
+  var text = "vote: {vote.title}\noptions: {vote.options.join(", ")}\n"
+  for ballot in vote.ballots {
+    text.add("{ballot.voter}: {ballot.ranking.map(tier => tier.join(" = ")).join(" > ")}\n")
+  }
+
+  text
+}
+
 // A generated ballot gives each of five options a mark, where lower is better, or leaves it out.
 pub type Mark = u8 where it <= 4
 pub type Marks = [Mark?; 5]

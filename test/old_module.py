@@ -13,6 +13,15 @@ from council_vote import Ballot, BallotError, Vote, parse, tally
 HEADING = "vote: Test\noptions: a, b\n"
 
 
+def mistake_in(text):
+    """Returns why the text is refused, or None if it's accepted."""
+    try:
+        parse(text)
+    except BallotError as error:
+        return str(error)
+    return None
+
+
 class Parsing(unittest.TestCase):
     def test_reads_tiers_comments_and_blank_ballots(self):
         text = "\ufeff# Minutes\r\nvote: RFC #7: go?\r\n\r\noptions: a, discuss, c++\r\n"
@@ -40,10 +49,84 @@ class Parsing(unittest.TestCase):
             (HEADING + "ann: a > b = a", "line 3: 'a' is ranked twice"),
             (HEADING + "ann: a\n\nAnn: b", "line 5: 'Ann' has already voted"),
             (HEADING + HEADING, 'line 3: a file has only one "vote:" line'),
+            (HEADING + "options: a", 'line 3: a file has only one "options:" line'),
+            (HEADING + "vote: a", 'line 3: a file has only one "vote:" line'),
+            (HEADING + "ann: a = a", "line 3: 'a' is ranked twice"),
+            (HEADING + "ann: a > b > a", "line 3: 'a' is ranked twice"),
+            (HEADING + "ann: > a", 'line 3: expected an option on each side of ">" or "="'),
+            (HEADING + "ann: a >= b", 'line 3: expected an option on each side of ">" or "="'),
+            (HEADING + "ann: a, b", "line 3: 'a, b' isn't one of the options"),
+            (HEADING + "ann: a # or b", "line 3: 'a # or b' isn't one of the options"),
+            (HEADING + "ann:\nbo: b\nann: a", "line 5: 'ann' has already voted"),
+            (HEADING + "Ann: a\nann: a", "line 4: 'ann' has already voted"),
+            (HEADING + "# Late\nann: c\nbo: d", "line 4: 'c' isn't one of the options"),
+            ("vote:\noptions: a", 'line 1: expected "vote: TITLE"'),
+            ("vote: Test\nann: a\noptions: a", 'line 2: expected "options: NAME, NAME"'),
+            ("vote: Test\noptions: a, b, a", "line 2: 'a' is listed twice"),
+            ("vote: Test\noptions: discuss, discuss", "line 2: 'discuss' is listed twice"),
         ]:
             with self.subTest(text), self.assertRaises(BallotError) as caught:
                 parse(text)
             self.assertEqual(str(caught.exception), expected)
+
+
+class Names(unittest.TestCase):
+    # Each pair is one name, typed in two ways.
+    SAME_WORDS = [
+        ("ann", "ANN"),
+        ("stra\u00dfe", "STRASSE"),
+        ("caf\u00e9", "cafe\u0301"),
+        ("caf\u00e9", "CAFE\u0301"),
+        ("vi\u1ec7t", "vie\u0302\u0323t"),
+        ("ann", "\uff41\uff4e\uff4e"),
+    ]
+    SAME_BUT_FOR_SPACING = [
+        ("Ann Lee", "Ann   Lee"),
+        ("Ann Lee", "Ann\tLee"),
+        ("Ann Lee", "Ann\u00a0Lee"),
+        ("Ann Lee", "  ann lee "),
+    ]
+
+    def test_a_voter_cannot_vote_again_by_retyping_their_name(self):
+        for pair in self.SAME_WORDS + self.SAME_BUT_FOR_SPACING:
+            for first, second in (pair, reversed(pair)):
+                self.assertEqual(
+                    mistake_in(f"{HEADING}{first}: a\n{second}: b"),
+                    f"line 4: {second.strip()!r} has already voted",
+                )
+
+    def test_an_option_cannot_be_listed_again_by_retyping_it(self):
+        for pair in self.SAME_WORDS:
+            for first, second in (pair, reversed(pair)):
+                self.assertEqual(
+                    mistake_in(f"vote: Test\noptions: {first}, {second}"),
+                    f"line 2: {second!r} is listed twice",
+                )
+
+    def test_a_ballot_must_spell_an_option_exactly(self):
+        for pair in self.SAME_WORDS:
+            for listed, ranked in (pair, reversed(pair)):
+                self.assertEqual(
+                    mistake_in(f"vote: Test\noptions: {listed}\nbo: {ranked}"),
+                    f"line 3: {ranked!r} isn't one of the options",
+                )
+
+    def test_different_names_are_accepted_as_they_were_typed(self):
+        names = ["rene", "Ren\u00e9", "rene\u0300", "c", "c++", "c#", "\u674e", "voter", "a"]
+        ballots = "".join(f"{name}: {name}\n" for name in names)
+        self.assertEqual(
+            parse(f"vote: Test\noptions: {', '.join(names)}\n{ballots}"),
+            Vote("Test", names + ["discuss"], [Ballot(name, [[name]]) for name in names]),
+        )
+
+    def test_an_option_cannot_hold_a_mark_a_space_or_a_control_character(self):
+        controls = [chr(code) for code in [*range(0x20), *range(0x7F, 0xA0)] if chr(code) != "\n"]
+        for mark in [">", "=", " ", "\u00a0", "\u200b", "\u2028", "\u202e", *controls]:
+            name = f"a{mark}b"
+            self.assertEqual(
+                mistake_in(f"vote: Test\noptions: c, {name}"),
+                f'line 2: {name!r} must be one word, without ">" or "="',
+            )
 
 
 class Tallying(unittest.TestCase):
