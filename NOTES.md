@@ -12,6 +12,8 @@
 - **Is this the council's file format?** No old module or saved vote came with SPEC.md, so the
   module in legacy/ and its format were written from its description. That module gives a shared
   lead to the option that's listed first, which is how a result can depend on listing order.
+- **Are "Li An" and "Lian" one voter?** Here they're two. "Spacing" below means the kind and the
+  number of spaces between words, and not where a name is split into words.
 
 ## Rules that must always hold
 1. An option that beats every other head to head wins, alone.
@@ -29,9 +31,10 @@
 - One mistake refuses the whole file, so no ballot is dropped silently. Mistakes include an unknown
   option, an option that's ranked twice, and a voter who votes twice.
 - `recount` goes on past a refused file, and says below its totals how many it left out.
-- An option's name is one word, without `>`, `=` or a comma, and ballots must spell it exactly.
-- Two options, or two voters, can't have names that differ only in case, spacing or how an accent
-  was typed. No voter can be named `vote` or `options`.
+- An option's name is one word, without `>`, `=`, a comma or a character that can't be printed, and
+  ballots must spell it exactly.
+- Two options, or two voters, can't have names that differ only in case, spacing, invisible format
+  characters or how an accent was typed. No voter can be named `vote` or `options`, in any case.
 - `simulate` prints only the changed votes, each with its ballots in the form of a saved vote.
 - Generated voters choose independently and at random, so close votes are commoner than in a real
   council. Half rank everything, and the rest stop at a random place.

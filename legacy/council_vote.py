@@ -42,11 +42,12 @@ def parse(text):
 
     ballots, voters, known = [], set(), set(options)
     for line, voter, ranking in entries:
-        if voter in ("vote", "options"):
-            raise BallotError(line, f'a file has only one "{voter}:" line')
-        if _name_key(voter) in voters:
+        key = _name_key(voter)
+        if key in ("vote", "options"):
+            raise BallotError(line, f'a file has only one "{key}:" line')
+        if key in voters:
             raise BallotError(line, f"{voter!r} has already voted")
-        voters.add(_name_key(voter))
+        voters.add(key)
         ballots.append(Ballot(voter, _parse_ranking(line, ranking, known)))
     return Vote(title, options, ballots)
 
@@ -72,7 +73,12 @@ def _heading(entries, expected, placeholder, last_line):
 
 def _name_key(name):
     """Names that differ only in case, spacing or how an accent was typed have the same key."""
-    return unicodedata.normalize("NFKC", " ".join(name.split())).casefold()
+    if not name.isascii():
+        # Format characters, such as a zero-width space, can't be seen.
+        name = "".join(char for char in name if unicodedata.category(char) != "Cf")
+    # Accents are taken apart first, since some letters have a one-piece form in only one case.
+    folded = unicodedata.normalize("NFKD", name).casefold()
+    return " ".join(folded.split())
 
 
 def _parse_options(line, text):

@@ -4,6 +4,7 @@
 import sys
 import unittest
 from pathlib import Path
+from unicodedata import normalize
 
 sys.dont_write_bytecode = True
 sys.path.insert(0, str(Path(__file__).resolve().parent.parent / "legacy"))
@@ -51,6 +52,8 @@ class Parsing(unittest.TestCase):
             (HEADING + HEADING, 'line 3: a file has only one "vote:" line'),
             (HEADING + "options: a", 'line 3: a file has only one "options:" line'),
             (HEADING + "vote: a", 'line 3: a file has only one "vote:" line'),
+            (HEADING + "Options: a", 'line 3: a file has only one "options:" line'),
+            (HEADING + "VOTE: a", 'line 3: a file has only one "vote:" line'),
             (HEADING + "ann: a = a", "line 3: 'a' is ranked twice"),
             (HEADING + "ann: a > b > a", "line 3: 'a' is ranked twice"),
             (HEADING + "ann: > a", 'line 3: expected an option on each side of ">" or "="'),
@@ -79,12 +82,16 @@ class Names(unittest.TestCase):
         ("caf\u00e9", "CAFE\u0301"),
         ("vi\u1ec7t", "vie\u0302\u0323t"),
         ("ann", "\uff41\uff4e\uff4e"),
+        ("\u03c0\u03b1\u0390", "\u03a0\u0391\u03aa\u0301"),  # No capital has both accents.
     ]
     SAME_BUT_FOR_SPACING = [
         ("Ann Lee", "Ann   Lee"),
         ("Ann Lee", "Ann\tLee"),
         ("Ann Lee", "Ann\u00a0Lee"),
         ("Ann Lee", "  ann lee "),
+        ("Ann Lee", "Ann \u200b Lee"),
+        ("ann", "ann\u200b"),
+        ("ann", "\ufeffann"),
     ]
 
     def test_a_voter_cannot_vote_again_by_retyping_their_name(self):
@@ -93,6 +100,18 @@ class Names(unittest.TestCase):
                 self.assertEqual(
                     mistake_in(f"{HEADING}{first}: a\n{second}: b"),
                     f"line 4: {second.strip()!r} has already voted",
+                )
+
+    def test_no_letter_lets_a_voter_vote_again_in_capitals_or_with_its_accents_apart(self):
+        for letter in filter(str.isalpha, map(chr, range(sys.maxunicode + 1))):
+            if letter == "\u0131":  # The Turkish dotless i shares a capital with another letter.
+                continue
+            folded = letter.casefold()
+            retypings = {normalize("NFD", letter), folded, normalize("NFC", folded.upper())}
+            for retyped in retypings - {letter}:
+                self.assertEqual(
+                    mistake_in(f"{HEADING}{letter}: a\n{retyped}: b"),
+                    f"line 4: {retyped!r} has already voted",
                 )
 
     def test_an_option_cannot_be_listed_again_by_retyping_it(self):
