@@ -29,7 +29,8 @@
 - Circles and draws are judged on the new counts. A circle among losers alone isn't reported.
 - A vote with no ballots, or only blank ones, is a tie between all its options.
 - One mistake refuses the whole file, so no ballot is dropped silently. Mistakes include an unknown
-  option, an option that's ranked twice, and a voter who votes twice.
+  option, an option that's ranked twice, a voter who votes twice, and a comment that runs on past a
+  line break other than LF or CR LF.
 - `recount` goes on past a refused file, and says below its totals how many it left out.
 - An option's name is one word, without `>`, `=`, a comma or a character that can't be printed, and
   ballots must spell it exactly.

@@ -30,6 +30,13 @@ class Parsing(unittest.TestCase):
         ballots = [Ballot("Ann Lee", [["c++"], ["a", "discuss"]]), Ballot("bo", [])]
         self.assertEqual(parse(text), Vote("RFC #7: go?", ["a", "discuss", "c++"], ballots))
 
+    def test_a_comment_cannot_hide_a_ballot_that_an_editor_shows_on_its_own_line(self):
+        for line_break in "\r\v\f\x85\u2028\u2029":
+            self.assertEqual(
+                mistake_in(f"{HEADING}# Late{line_break}ann: a\nbo: b"),
+                "line 3: a comment must end with LF or CR LF",
+            )
+
     def test_discussing_is_always_an_option(self):
         self.assertEqual(parse(HEADING + "ann: discuss").options, ["a", "b", "discuss"])
 
