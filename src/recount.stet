@@ -3,7 +3,7 @@ import ./chains
 import ./grid { Grid }
 import ./head_to_head { beats }
 import ./legacy { OldResult }
-import ./schulze { Tally }
+import ./schulze { Tally, wins }
 import ./vote { Vote }
 
 part proofs/recount
@@ -25,9 +25,11 @@ pub type Recount {
   pub readonly winners_without_unranked: List<Size>,  // The new method, on the old counts
 }
   claim schulze.is_right(@tally) and @tally.counts.size() > 0
+  claim @past.counts.size() == @tally.counts.size()
   claim @old_leaders.size > 0 and @old_leaders[0] == @past.winner
   claim are_leaders(@past.counts, @old_leaders)
     and are_leaders(@tally.counts, @leaders_with_unranked)
+  claim schulze.are_winners(@past.counts, @winners_without_unranked)
 
 spec fn victory_count(counts: Grid, option: Int) -> Int {
   range_list(0, counts.size()).count(rival => counts.at(option, rival) > counts.at(rival, option))
@@ -46,6 +48,7 @@ spec fn leads(counts: Grid, option: Int) -> Bool {
 }
 
 pub fn Recount.new(vote: Vote, past: OldResult) -> Recount {
+  require past.counts.size() == vote.options.size
   claim result.past == past and schulze.is_tally_of(vote, result.tally)
 
   tally = schulze.tally(vote)
@@ -89,9 +92,54 @@ pub fn contests_won(counts: Grid, option: Int) -> Size {
 }
 
 // A sole winner that becomes one of several has changed too.
-pub fn Recount.has_changed(self) -> Bool { @tally.winners != [@past.winner] }
+pub fn Recount.has_changed(self) -> Bool {
+  claim result == any option in 0..@tally.counts.size() {
+    wins(@tally.counts, option) != (option == @past.winner)
+  }
+
+  proof same_options_make_the_same_list(@tally.winners, [@past.winner], @tally.counts.size())
+  @tally.winners != [@past.winner]
+}
+
+// Says when each cause applies, from the two sets of counts and the old winner alone.
+pub spec fn applies(cause: Cause, past: OldResult, counts: Grid) -> Bool {
+  match cause {
+    :unranked => any option in 0..counts.size() {
+      leads(past.counts, option) != leads(counts, option)
+        or wins(past.counts, option) != wins(counts, option)
+    }
+    :circle => has_a_beaten_winner(counts)
+    :listing_order => any option in 0..counts.size() {
+      option != past.winner and leads(past.counts, option)
+    }
+    :draws => not has_a_beaten_winner(counts)
+      and any option in 0..counts.size() { leads(counts, option) != wins(counts, option) }
+  }
+}
+
+spec fn has_a_beaten_winner(counts: Grid) -> Bool {
+  any winner in 0..counts.size() { wins(counts, winner) and not is_unbeaten(counts, winner) }
+}
+
+spec fn is_unbeaten(counts: Grid, option: Int) -> Bool {
+  every rival in 0..counts.size() { counts.at(option, rival) >= counts.at(rival, option) }
+}
 
 pub fn Recount.depended_on(self, cause: Cause) -> Bool {
+  claim result == applies(cause, @past, @tally.counts)
+
+  spec size = @tally.counts.size()
+  prove if @old_leaders.size > 1 {
+    @old_leaders.has(@old_leaders[1]) and leads(@past.counts, @old_leaders[1])
+  }
+
+  proof same_options_make_the_same_list(@old_leaders, @leaders_with_unranked, size)
+  proof same_options_make_the_same_list(@winners_without_unranked, @tally.winners, size)
+  proof same_options_make_the_same_list(@leaders_with_unranked, @tally.winners, size)
+  proof if @lost_contest() is none and @drawn_contest() is none {
+    methods_agree_without_defeats_or_draws(self)
+  }
+
   match cause {
     :unranked =>
       @old_leaders != @leaders_with_unranked or @winners_without_unranked != @tally.winners
@@ -104,12 +152,20 @@ pub fn Recount.depended_on(self, cause: Cause) -> Bool {
 }
 
 pub fn Recount.causes(self) -> List<Cause> {
+  claim every cause: Cause { result.has(cause) == applies(cause, @past, @tally.counts) }
+
   // No change goes unexplained.
   claim if @has_changed() { not result.is_empty() }
 
   // A circle is only blamed if a chain of victories leads from a winner back to that winner.
   claim if result.has(:circle) {
     any winner in @tally.winners { chains.has_chain(@tally.counts, winner, winner, 1) }
+  }
+
+  // Draws are only blamed if no winner lost a contest, and a winner drew one.
+  claim if result.has(:draws) {
+    (every winner in @tally.winners { is_unbeaten(@tally.counts, winner) })
+      and @drawn_contest() is not none
   }
 
   proof if @lost_contest() is some(contest) {
@@ -119,6 +175,22 @@ pub fn Recount.causes(self) -> List<Cause> {
   }
 
   Cause.all.filter(cause => @depended_on(cause))
+}
+
+spec fn is_champion(counts: Grid, option: Int) -> Bool {
+  0 <= option < counts.size() and every rival in 0..counts.size() {
+    rival == option or counts.at(option, rival) > counts.at(rival, option)
+  }
+}
+
+// No doubt is cast on an option that beats every other, whether or not unranked options count.
+pub proof fn clear_winner_is_left_alone(recount: Recount, winner: Int) {
+  require is_champion(recount.past.counts, winner), is_champion(recount.tally.counts, winner)
+  claim recount.past.winner == winner and not recount.has_changed()
+  claim every cause: Cause { not recount.causes().has(cause) }
+
+  both_methods_pick_a_champion(recount.past.counts, winner)
+  both_methods_pick_a_champion(recount.tally.counts, winner)
 }
 
 pub data Contest { winner: Size, rival: Size }
@@ -147,7 +219,13 @@ pub fn Recount.lost_contest(self) -> Contest? {
 
 // A contest that one of the winners drew.
 pub fn Recount.drawn_contest(self) -> Contest? {
-  claim if result is none {
+  claim if result is some(contest) {
+    @tally.winners.has(contest.winner)
+      and contest.rival < @tally.counts.size()
+      and contest.rival != contest.winner
+      and @tally.counts.at(contest.winner, contest.rival)
+        == @tally.counts.at(contest.rival, contest.winner)
+  } else {
     every winner in @tally.winners {
       every rival in 0..@tally.counts.size() { not is_drawn(@tally.counts, winner, rival) }
     }

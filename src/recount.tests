@@ -32,6 +32,20 @@ test "unranked options and circles aren't blamed when they made no difference" {
   expect findings(vote_of("a b c discuss", circle_of_losers)) == "discuss -> discuss: "
 }
 
+test "draws aren't blamed for a tie that both methods find" {
+  tie = each("a = b", "a = b = c", "a = b = c = d")
+  recount = recount_of(vote_of("a b c d discuss", [(1, tie)]))
+  expect recount.tally.winners.size > 1 and recount.drawn_contest() is not none
+  expect not recount.depended_on(:draws)
+}
+
+test "a drawn contest is between a winner and an option that it drew with" {
+  expect recount_of(samples.drawn_vote()).drawn_contest() == Contest { winner: 0, rival: 2 }
+  expect recount_of(vote_of("a b c discuss", [(1, "b = c = discuss > a")])).drawn_contest()
+    == Contest { winner: 1, rival: 2 }
+  expect recount_of(vote_of("a b discuss", [(1, "b > a = discuss")])).drawn_contest() is none
+}
+
 test "unranked options can matter only through the strengths of a circle" {
   recount = recount_of(samples.reweighted_circle_vote())
   expect recount.old_leaders == recount.leaders_with_unranked

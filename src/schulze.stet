@@ -23,13 +23,15 @@ pub data Tally {
   winners: List<Size>,  // There are several in a tie.
 }
 
+// The list has each winner once, in the order that the options are listed.
+pub spec fn are_winners(counts: Grid, options: [Size]) -> Bool {
+  (every winner in options { winner < counts.size() })
+    and (every i in 1..options.size { options[i - 1] < options[i] })
+    and every option in 0..counts.size() { options.has(option) == wins(counts, option) }
+}
+
 pub spec fn is_right(tally: Tally) -> Bool {
-  are_strengths_of(tally.counts, tally.strengths)
-    and (every winner in tally.winners { winner < tally.counts.size() })
-    and (every i in 1..tally.winners.size { tally.winners[i - 1] < tally.winners[i] })
-    and every option in 0..tally.counts.size() {
-      tally.winners.has(option) == wins(tally.counts, option)
-    }
+  are_strengths_of(tally.counts, tally.strengths) and are_winners(tally.counts, tally.winners)
 }
 
 pub spec fn is_tally_of(vote: Vote, tally: Tally) -> Bool {

@@ -11,9 +11,21 @@ proof fn defeat_of_a_winner_is_on_a_circle(tally: Tally, winner: Int, rival: Int
   chains.chains_join(tally.counts, winner, rival, winner, 1)
 }
 
-spec fn is_champion(counts: Grid, option: Int) -> Bool {
-  0 <= option < counts.size() and every rival in 0..counts.size() {
-    rival == option or counts.at(option, rival) > counts.at(rival, option)
+proof fn both_methods_pick_a_champion(counts: Grid, champion: Int) {
+  require is_champion(counts, champion)
+  claim every option in 0..counts.size() { leads(counts, option) == (option == champion) }
+  claim every option in 0..counts.size() { wins(counts, option) == (option == champion) }
+
+  prove every other in 0..counts.size() {
+    if other != champion {
+      victory_count(counts, other) < victory_count(counts, champion)
+    }
+  }
+
+  prove every other in 0..counts.size() {
+    if other != champion { not wins(counts, other) }
+  } by {
+    chains.chain_exists(counts, [champion, other], champion, other, 1)
   }
 }
 
@@ -22,15 +34,23 @@ proof fn methods_agree_without_defeats_or_draws(recount: Recount) {
   claim recount.leaders_with_unranked == recount.tally.winners
 
   schulze.losers_are_outranked_by_a_winner(recount.tally, 0)
-  counts = recount.tally.counts
   champion = recount.tally.winners[0]
   schulze.champion_wins_alone(recount.tally, champion)
-  prove every other in 0..counts.size() {
-    if other != champion {
-      victory_count(counts, other) < victory_count(counts, champion)
-    }
-  }
+  both_methods_pick_a_champion(recount.tally.counts, champion)
 
   found = recount.leaders_with_unranked
   prove every leader in found { leader == champion } by { prove found.has(leader) }
+}
+
+// So comparing two lists of leaders or winners is the same as comparing who is in them.
+proof fn same_options_make_the_same_list(a: [Size], b: [Size], size: Size) {
+  require (every option in a { option < size }), every i in 1..a.size { a[i - 1] < a[i] }
+  require (every option in b { option < size }), every i in 1..b.size { b[i - 1] < b[i] }
+  claim (a == b) == every option in 0..size { a.has(option) == b.has(option) }
+
+  if every option in 0..size { a.has(option) == b.has(option) } {
+    prove every option in a { b.has(option) } by { prove a.has(option) }
+    prove every option in b { a.has(option) } by { prove b.has(option) }
+    same_members_sorted(a, b, (first, second) => first < second)
+  }
 }
