@@ -153,6 +153,7 @@ pub fn Recount.depended_on(self, cause: Cause) -> Bool {
 
 pub fn Recount.causes(self) -> List<Cause> {
   claim every cause: Cause { result.has(cause) == applies(cause, @past, @tally.counts) }
+  claim every cause: Cause { result.count_of(cause) <= 1 }
 
   // No change goes unexplained.
   claim if @has_changed() { not result.is_empty() }

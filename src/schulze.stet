@@ -17,6 +17,12 @@ pub spec fn wins(counts: Grid, option: Int) -> Bool {
   }
 }
 
+pub spec fn is_tie(counts: Grid) -> Bool {
+  any b in 0..counts.size() {
+    any a in 0..b { wins(counts, a) and wins(counts, b) }
+  }
+}
+
 pub data Tally {
   counts: Grid,
   strengths: Grid,

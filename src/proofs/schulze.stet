@@ -113,3 +113,13 @@ pub proof fn losers_are_outranked_by_a_winner(tally: Tally, option: Int) {
   // Nothing outranks the option at the top, so it's a winner.
   prove tally.winners.has(climb(tally.strengths, option, tally.counts.size()))
 }
+
+pub proof fn ties_have_several_winners(tally: Tally) {
+  require is_right(tally)
+  claim is_tie(tally.counts) == (tally.winners.size > 1)
+
+  if tally.winners.size > 1 {
+    prove tally.winners.has(tally.winners[0]) and tally.winners.has(tally.winners[1])
+    prove wins(tally.counts, tally.winners[0]) and wins(tally.counts, tally.winners[1])
+  }
+}
