@@ -1,4 +1,5 @@
-import ./samples { vote_of }
+import ./model
+import ./samples { Sheets, assorted_votes, vote_from, vote_of }
 
 fn report_of(vote: Vote) -> Text { tally_report(vote, schulze.tally(vote)).join("\n") }
 
@@ -43,6 +44,28 @@ test "in a tie, a loser is compared with a winner that outranks it" {
       strength 1: b beats discuss 1-0
       no chain leads from discuss to b
     """
+}
+
+test "a tie of any size is called a tie, and names all its winners" {
+  (ballot, expected) = each(
+    ("d", "Winner: d"),
+    ("d = b", "Result: a tie between b and d"),
+    ("d = b = c", "Result: a tie between b, c and d"),
+    ("d = b = c = discuss", "Result: a tie between b, c, d and discuss"),
+    ("d = b = c = discuss = a", "Result: a tie between a, b, c, d and discuss"),
+  )
+  expect report_of(vote_of("a b c d discuss", [(1, ballot)])).lines()[1] == expected
+}
+
+test "the whole report is the model's, for assorted votes" {
+  for vote in assorted_votes(1, 600) {
+    expect report_of(vote) == model.tally_report(vote).join("\n")
+  }
+}
+
+test "the whole report is the model's, for any ballots" (sheets: Sheets) {
+  vote = vote_from(sheets)
+  expect report_of(vote) == model.tally_report(vote).join("\n")
 }
 
 test "a title can't control the terminal" {

@@ -1,4 +1,5 @@
 // Votes for the other tests to share.
+import random
 import ./grid { Grid }
 import ./vote { Ballot, Vote }
 
@@ -44,6 +45,30 @@ pub fn vote_from(sheets: [Marks]) -> Vote {
   }
 
   Vote { title: "Test", options: five_options, ballots }
+}
+
+// Small votes of every shape, with 1 to 6 options and up to 9 ballots. Unlike generated sheets,
+// many of these have circles, and several causes at once.
+pub fn assorted_votes(seed: Int, count: Size) -> List<Vote> {
+  List.filled_by(count, number => {
+    var rng = random.stream(seed, number)
+    var options = List.filled_by(Size(number % 6), i => "p{i + 1}") + [Text("discuss")]
+    rng.shuffle(edit options)
+
+    var ballots = List<Ballot>()
+    for voter in 0..rng.below(10) {
+      ranked = if rng.chance(0.5) { options.size } else { Size(rng.below(options.size + 1)) }
+      var ranking = List<List<Text>>()
+      for name in rng.sample(options, ranked) {
+        if ranking.is_empty() or rng.chance(0.85) { ranking.push([]) }
+        ranking[ranking.size - 1].push(name)
+      }
+
+      ballots.push(Ballot { voter: "v{voter + 1}", ranking })
+    }
+
+    Vote { title: "Vote {number + 1}", options, ballots }
+  })
 }
 
 // The well-known example with 45 voters, with "discuss" in place of e.
