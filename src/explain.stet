@@ -3,11 +3,23 @@ import printf
 import unicode
 import ./chains
 import ./grid { Grid }
-import ./schulze { Tally, outranks }
+import ./schulze { Tally, is_tie, outranks }
 import ./vote { Vote }
 
 // The winners, the counts, and how each other option compares with a winner.
 pub fn tally_report(vote: Vote, tally: Tally) -> List<Text> {
+  proved require schulze.is_tally_of(vote, tally)
+
+  // A tie is announced as a tie, and nobody is called the winner unless they won alone.
+  claim result.size > 1
+    and if is_tie(tally.counts) {
+      result[1] == "Result: a tie between {listed(vote.names(tally.winners))}"
+    } else {
+      result[1] == "Winner: {vote.options[tally.winners[0]]}"
+    }
+
+  proof schulze.somebody_wins(vote, tally)
+  proof schulze.ties_have_several_winners(tally)
   label = if tally.winners.size == 1 { "Winner" } else { "Result" }
   var lines: List<Text> = [heading(vote), "{label}: {outcome(vote, tally.winners)}", ""]
   lines += ["Ballots that put the row above the column:"] + indented(table(vote, tally.counts))

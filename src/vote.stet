@@ -15,5 +15,8 @@ fn has_no_repeats(options: [Text]) -> Bool {
 }
 
 pub fn Vote.names(self, positions: [Size]) -> List<Text> {
+  claim result.size == positions.size
+  claim every i in 0..positions.size { result[i] == @options[positions[i]] }
+
   positions.map(position => @options[position])
 }
