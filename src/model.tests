@@ -118,3 +118,81 @@ pub fn tally_report(vote: Vote) -> List<Text> {
 
   lines
 }
+
+fn Poll.contests_won(self, option: Text) -> Int { @options.count(rival => @beats(option, rival)) }
+
+fn Poll.leaders(self) -> List<Text> {
+  most = @options.map(option => @contests_won(option)).max()
+  @options.filter(option => @contests_won(option) == most)
+}
+
+fn result_in_words(names: [Text]) -> Text {
+  if names.size == 1 { names[0] } else { "a tie between {in_words(names)}" }
+}
+
+// Each cause that the table in README.md gives for the vote, with its sentence.
+fn causes(ignored: Poll, counted: Poll) -> List<(Text, Text)> {
+  var found = List<(Text, Text)>()
+  (old_leaders, winners) = (ignored.leaders(), counted.winners())
+  comparisons = [
+    ("the old tally", old_leaders, counted.leaders()),
+    ("the Schulze result", ignored.winners(), winners),
+  ]
+  if comparisons.first_where(((_, before, after)) => before != after)
+      is some((method, before, after)) {
+    change = "from {result_in_words(before)} to {result_in_words(after)}"
+    found.push(("unranked options", "counting them last turns {method} {change}"))
+  }
+
+  contests = winners
+    .flat_map(winner => counted.options.map(rival => (winner, rival)))
+    .filter(((winner, rival)) => winner != rival)
+  lost = contests.first_where(((winner, rival)) => counted.beats(rival, winner))
+  if lost is some((winner, rival)) {
+    chain = counted.best_chain(winner, rival) else panic("a winner makes up for each defeat")
+    found.push(("circular preferences", counted.victories(chain + [winner])))
+  }
+
+  if old_leaders.size > 1 {
+    shared = "{in_words(old_leaders)} shared the old tally's lead"
+    found.push(("listing order", "{shared}, and {old_leaders[0]} was listed first"))
+  }
+
+  if lost is none and counted.leaders() != winners {
+    (winner, rival) = contests.first_where(((a, b)) => not counted.beats(a, b))
+      else panic("the methods agree on an option that beats every other")
+    draw = "draws {counted.support(winner, rival)}-{counted.support(rival, winner)} with {rival}"
+    found.push(
+      (
+        "drawn contests",
+        "{winner} is unbeaten, but {draw}, and the old tally scores a draw like a defeat",
+      )
+    )
+  }
+
+  found
+}
+
+fn Poll.counts_block(self, qualifier: Str) -> List<Text> {
+  won = @options.map(option => "{option} {@contests_won(option)}").join(", ")
+  ["Ballots that put the row above the column, {qualifier}:"] + @table() + ["  contests won: {won}"]
+}
+
+pub fn recount_report(vote: Vote) -> List<Text> {
+  (ignored, counted) = (poll_of(vote, counts_unranked: false), poll_of(vote, counts_unranked: true))
+  (old_winner, winners) = (ignored.leaders()[0], counted.winners())
+  reasons = causes(ignored, counted).map(((cause, reason)) => "Depended on {cause}: {reason}.")
+  if winners == [old_winner] { return ["Unchanged: {old_winner}"] + reasons }
+
+  tables = if ignored == counted {
+    counted.counts_block("in both tallies")
+  } else {
+    ignored.counts_block("with unranked options ignored")
+      + counted.counts_block("with unranked options last")
+  }
+
+  chains = winners
+    .filter(winner => winner != old_winner)
+    .flat_map(winner => counted.comparison(winner, old_winner))
+  ["Changed: from {old_winner} to {result_in_words(winners)}"] + reasons + tables + chains
+}

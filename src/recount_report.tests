@@ -1,5 +1,6 @@
 import ./legacy { Legacy }
-import ./samples { Sheets, vote_from, vote_of }
+import ./model
+import ./samples { Sheets, assorted_votes, vote_from, vote_of }
 
 fn lines_of(vote: Vote) -> List<Text> { describe(vote, Recount.new(vote, Legacy.tally(vote))) }
 
@@ -61,6 +62,22 @@ test "unranked options that only change a circle's strengths are explained" {
     == "Depended on unranked options: counting them last turns the Schulze result from discuss to a."
 }
 
+test "listing order names the options that led the old tally, on its own counts" {
+  // With unranked options last, discuss would lead alone.
+  expect lines_of(vote_of("a b discuss", [(1, "a > b"), (1, "b > discuss"), (3, "discuss")]))[2]
+    == "Depended on listing order: a and b shared the old tally's lead, and a was listed first."
+}
+
+test "each sentence takes its options and its score from the counts that it's about" {
+  // The old method picks b on the old counts, and c on the new. b beats a 1-0 on the old counts.
+  vote = vote_of("a b c discuss", [(1, "b > discuss > a > c"), (1, "a = c"), (1, "c")])
+  expect lines_of(vote)[..3].join("\n") == """
+    Changed: from b to a tie between a and c
+    Depended on unranked options: counting them last turns the old tally from b to c.
+    Depended on drawn contests: a is unbeaten, but draws 1-1 with b, and the old tally scores a draw like a defeat.
+    """
+}
+
 test "an unchanged winner gets no tables" {
   expect lines_of(vote_of("a discuss", [(1, "a > discuss")])) == ["Unchanged: a"]
 }
@@ -84,5 +101,24 @@ test "every change has a cause, counts and chains, which outrank an old winner t
     expect name == old_winner
       or report.contains("\n{name} outranks")
       or report.contains("\n{name} is level")
+  }
+}
+
+test "the whole report is the model's, for any ballots" (sheets: Sheets) {
+  vote = vote_from(sheets)
+  expect lines_of(vote).join("\n") == model.recount_report(vote).join("\n")
+}
+
+test "the whole report is the model's, for assorted votes that reach every kind of sentence" {
+  var changes = List<Text>(), others = List<Text>()
+  for vote in assorted_votes(1, 1200) {
+    report = lines_of(vote).join("\n")
+    expect report == model.recount_report(vote).join("\n")
+    if report.starts_with("Changed") { changes.push(report) } else { others.push(report) }
+  }
+
+  for words in ["turns the old tally", "turns the Schulze", "circular", "listing order", "drawn"] {
+    expect changes.any(report => report.contains(words))
+    expect others.any(report => report.contains(words))
   }
 }
