@@ -1,5 +1,7 @@
 // These tests run the real main and the real Python module, on a simulated machine.
 import server/scenarios { CommandResult, run_command, write_file }
+import ./model
+import ./samples { assorted_votes, saved_text }
 
 const lunch = "vote: Lunch\noptions: soup\nann: soup\n"
 
@@ -115,5 +117,56 @@ test "a council with no proposals or no voters still has a result" with scenario
     expect run_command("simulate --proposals 0").stdout.contains("10 votes: 0 changed, 0 tied.")
     expect run_command("simulate --voters 0").stdout.contains("10 votes: 10 changed, 10 tied.")
     expect run_command("simulate --votes 0").stdout.contains("0 votes: 0 changed, 0 tied.")
+  })
+}
+
+test "tally prints what the model does, from the file to the last line" with scenarios {
+  with_tool(() => {
+    for vote in assorted_votes(2, 30) {
+      write_file("saved", saved_text(vote))
+      expect run_command("tally saved")
+        == CommandResult { stdout: model.printed(model.tally_report(vote)) }
+    }
+  })
+}
+
+test "recount prints what the model does, and refused files change no total" with scenarios {
+  votes = assorted_votes(3, 120)
+  files = List.filled_by(votes.size, i => "{i}").join(" ")
+  expected = model.recount_output(votes)
+  with_tool(() => {
+    for i, vote in votes { write_file("{i}", saved_text(vote)) }
+    expect run_command("recount {files}") == CommandResult { stdout: expected }
+
+    write_file("twice", lunch + "ann: discuss\n")
+    expect run_command("recount twice {files} gone") == CommandResult {
+      exit_code: 1,
+      stdout: expected + "Left out 2 files that couldn't be read.\n",
+      stderr: "council: twice:4: 'ann' has already voted\ncouncil: gone: no such file or folder\n",
+    }
+  })
+}
+
+test "simulate prints what the model does: the changed votes, and totals for them all"
+    with scenarios {
+  council = Council { proposals: 3, voters: 5 }
+  var votes = List<Vote>()
+  for number in 1..=100 {
+    votes.push(Legacy.parse(generate.vote_text(council, 7, number)))
+  }
+
+  with_tool(() => {
+    expect run_command("simulate --votes 100 --proposals 3 --voters 5 --seed 7")
+      == CommandResult { stdout: model.simulate_output(votes) }
+  })
+}
+
+test "a file's name and contents can't control the terminal" with scenarios {
+  with_tool(() => {
+    write_file("a\u{1b}b", "vote: c\u{1b}d\noptions: soup\n")
+    write_file("e\u{1b}f", lunch + "bo: g\u{1b}h\n")
+    run = run_command("recount a\u{1b}b e\u{1b}f")
+    expect run.stdout.starts_with("a\u{fffd}b: c\u{fffd}d (0 ballots)\n")
+    expect run.stderr.contains("isn't one of the options") and not run.stderr.contains("\u{1b}")
   })
 }

@@ -1,6 +1,7 @@
 // A slow, plain version of the reports, worked out from the ballots alone. It shares no code with
 // the program or the old module, so that a slip in either shows up as a difference.
 import unicode
+import ./samples { saved_text }
 import ./vote { Ballot, Vote }
 
 // A vote, with the head-to-head counts from one way of treating unranked options.
@@ -195,4 +196,44 @@ pub fn recount_report(vote: Vote) -> List<Text> {
     .filter(winner => winner != old_winner)
     .flat_map(winner => counted.comparison(winner, old_winner))
   ["Changed: from {old_winner} to {result_in_words(winners)}"] + reasons + tables + chains
+}
+
+fn summary(votes: [Vote]) -> List<Text> {
+  reports = votes.map(vote => recount_report(vote))
+  changed = reports.filter(report => report[0].starts_with("Changed"))
+  unchanged = reports.filter(report => report[0].starts_with("Unchanged"))
+  ties = votes.count(vote => poll_of(vote, counts_unranked: true).winners().size > 1)
+
+  var rows: List<List<Text>> = [["depended on", "changed", "unchanged"]]
+  for cause in ["unranked options", "circular preferences", "listing order", "drawn contests"] {
+    totals = [changed, unchanged].map(
+      group => group.count(report => report.any(line => line.starts_with("Depended on {cause}:")))
+    )
+    rows.push([cause, "{totals[0]}", "{totals[1]}"])
+  }
+
+  ["Recounted {votes.size} votes: {changed.size} changed, {ties} tied."] + columns(rows)
+}
+
+pub fn printed(lines: [Text]) -> Text { lines.map(line => "{line}\n").join("") }
+
+// What `recount` prints for 2 to 999 votes, each in a file that has its position as its name.
+pub fn recount_output(votes: [Vote]) -> Text {
+  var lines = List<Text>()
+  for i, vote in votes {
+    lines += ["{i}: {heading(vote)}"] + indent(recount_report(vote)) + [""]
+  }
+
+  printed(lines + summary(votes))
+}
+
+// What `simulate` prints for 2 to 999 votes.
+pub fn simulate_output(votes: [Vote]) -> Text {
+  var lines = List<Text>()
+  for vote in votes {
+    report = recount_report(vote)
+    if report[0].starts_with("Changed") { lines += [saved_text(vote)] + indent(report) + [""] }
+  }
+
+  printed(lines + summary(votes))
 }
