@@ -1,3 +1,5 @@
+import sim
+import tasks
 import ./legacy { Legacy }
 import ./samples { Sheets, vote_from, vote_of }
 import ./vote { Ballot }
@@ -53,6 +55,14 @@ test "unranked options can matter only through the strengths of a circle" {
 }
 
 expect findings(vote_of("a discuss", [])) == "a -> a discuss: listing_order"
+
+test "a recount stops unless the old winner is the first leader by the old counts" {
+  // a and b share the lead.
+  vote = samples.evenly_split_vote()
+  past = OldResult { ..Legacy.tally(vote), winner: each(1, 2) }
+  sim.allow_panics(1)
+  expect tasks.isolated(() => Recount.new(vote, past).has_changed()) fails tasks.StopReport { .. }
+}
 
 // The options that the old module itself picks, as each in turn is moved to the top of the list.
 fn old_winners_by_listing(vote: Vote) -> Set<Text> {
