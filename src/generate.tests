@@ -19,3 +19,28 @@ test "voters differ in their favorites, their equal ranks and how much they rank
     == Set.of([1, 2, 3, 4])
   expect ballots.any(ballot => ballot.ranking[0].size > 1)
 }
+
+test "half the voters rank everything, and the rest stop at a random place" {
+  ballots = Legacy.parse(vote_text(Council { proposals: 3, voters: 4000 }, 1, 1)).ballots
+  sizes = ballots.map(ballot => ballot.ranking.sum(tier => tier.size))
+
+  // The margins are about four standard deviations. The last place is one of those to stop at.
+  for size in 1..4 { expect (sizes.count(each => each == size) - 500).abs() < 85 }
+  expect (sizes.count(size => size == 4) - 2500).abs() < 125
+
+  // One option in eight is ranked equal to the one before it.
+  followers = sizes.sum() - ballots.size
+  equals = sizes.sum() - ballots.sum(ballot => ballot.ranking.size)
+  expect (equals - followers / 8).abs() < 125
+}
+
+test "each number and each seed has its own ballots" {
+  var seen = Set<Text>()
+  for seed in 1..=3 {
+    for number in 1..=100 {
+      seen.add(vote_text(Council { proposals: 4, voters: 9 }, seed, number).lines()[2..].join("\n"))
+    }
+  }
+
+  expect seen.size == 300
+}
