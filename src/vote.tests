@@ -1,24 +1,16 @@
 import sim
 import tasks
 
-// Whether a vote with these options can be made, or is stopped by its run-time check.
-fn is_accepted(options: Str) -> Bool {
+fn vote_on(options: Str) -> Vote {
+  Vote { title: "Test", options: options.words().map(name => Text(name)), ballots: [] }
+}
+
+expect vote_on("a discuss b").names([2, 0]) == ["b", "a"]
+
+test "a vote can't be made without discuss, or with an option twice" {
+  options = each("", "a b", "a a discuss", "a discuss a", "discuss a b b", "discuss discuss")
   sim.allow_panics(1)
-  names = options.words().map(name => Text(name))
-  tasks.isolated(() => { _ = Vote { title: "Test", options: names, ballots: [] } }) catch _ {
-    return false
-  }
-
-  true
+  expect tasks.isolated(() => vote_on(options)) fails tasks.StopReport { .. }
 }
 
-test is_accepted {
-  "discuss"         => true
-  "a discuss b"     => true
-  ""                => false
-  "a b"             => false
-  "a a discuss"     => false
-  "a discuss a"     => false
-  "discuss a b b"   => false
-  "discuss discuss" => false
-}
+expect vote_on("discuss").options == ["discuss"]
