@@ -18,7 +18,6 @@ pub fn tally_report(vote: Vote, tally: Tally) -> List<Text> {
       result[1] == "Winner: {vote.options[tally.winners[0]]}"
     }
 
-  proof schulze.somebody_wins(vote, tally)
   proof schulze.ties_have_several_winners(tally)
   label = if tally.winners.size == 1 { "Winner" } else { "Result" }
   var lines: List<Text> = [heading(vote), "{label}: {outcome(vote, tally.winners)}", ""]

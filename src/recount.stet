@@ -72,6 +72,8 @@ fn leaders(counts: Grid) -> List<Size> {
   var options = List<Size>()
   for option in 0..counts.size() {
     invariant every leader in options { leader < option }
+
+    // The list is right for the options that have been looked at.
     invariant every earlier in 0..option { options.has(earlier) == leads(counts, earlier) }
 
     if won.all(other => other <= won[option]) { options.push(option) }

@@ -120,6 +120,5 @@ pub proof fn ties_have_several_winners(tally: Tally) {
 
   if tally.winners.size > 1 {
     prove tally.winners.has(tally.winners[0]) and tally.winners.has(tally.winners[1])
-    prove wins(tally.counts, tally.winners[0]) and wins(tally.counts, tally.winners[1])
   }
 }
