@@ -56,11 +56,27 @@ A result can depend on several things, even if its winner stays the same.
 - Reordering the ballots or the options never changes the set of winners.
 - Two options that draw with each other, and have the same counts against the rest, win or lose together.
 - A chain that's found is made of real victories, and no chain is stronger.
-- A changed winner always has a cause, and a circle is only blamed if a winner is on one.
+- `tally`'s report announces a tie as a tie, and otherwise names the sole winner. How a tie's names
+  are joined, and the rest of the report, are only tested.
 
-**Checked on every call:** a parsed vote has `discuss` and no option twice, the old module's winner
-leads by its own counts, and the search for a chain finds one where there is one.
+**Proved,** for any recount that finishes, taking the old module's counts and winner as given:
+- A result counts as changed unless the old winner wins alone, and a change always has a cause.
+- Each cause is blamed exactly when the table above says. A blamed circle has a winner on it, and
+  draws are only blamed if a winner drew a contest and none lost one.
+- The lost or drawn contest that's picked to explain a cause is one that a winner really lost or drew.
+- An option that beats every other, on both the old counts and the new, is unchanged and has no cause.
+- Adding a recount to the summary counts it once: as changed or unchanged, as a tie if it is one, and
+  in the row of each of its causes.
 
-**Only tested:** the Python module in legacy/, which parses every vote and gives the old results;
-that the other causes are blamed rightly; the reports' words, tables and totals; and the generated
-votes.
+**Checked on every call:** a parsed vote has `discuss` and no option twice, the old module's counts
+have a row for each option, its winner is the first leader by those counts, and the search for a
+chain finds one where there is one.
+
+**Only tested:**
+- The Python module in legacy/, which parses every vote and gives the old results. No proof says
+  that a parsed vote matches its file, or that nobody votes twice.
+- Putting the results into sentences, tables and printed totals, and the commands that tie it all
+  together. Their whole output is compared with that of a plain model, src/model.tests, on about
+  2,000 votes with up to six options.
+- That a chain that's shown is the shortest of the strongest.
+- The generated votes.
