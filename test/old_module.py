@@ -37,6 +37,18 @@ class Parsing(unittest.TestCase):
                 "line 3: a comment must end with LF or CR LF",
             )
 
+    def test_a_ballot_cannot_run_into_the_next_one(self):
+        # The first voter forgot a colon, so read as one line this is a single ballot.
+        self.assertEqual(
+            mistake_in(f"{HEADING}ann\rbo: a"), "line 3: a line must end with LF or CR LF"
+        )
+
+    def test_the_title_cannot_hide_a_ballot(self):
+        self.assertEqual(
+            mistake_in("vote: Test\u2028options: a, b\u2028ann: b\noptions: a, b\nbo: a"),
+            "line 1: a line must end with LF or CR LF",
+        )
+
     def test_discussing_is_always_an_option(self):
         self.assertEqual(parse(HEADING + "ann: discuss").options, ["a", "b", "discuss"])
 
