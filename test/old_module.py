@@ -49,6 +49,17 @@ class Parsing(unittest.TestCase):
             "line 1: a line must end with LF or CR LF",
         )
 
+    def test_a_file_is_refused_unless_it_reads_the_same_as_the_lines_that_an_editor_shows(self):
+        text = "# Minutes: x\nvote: A: b\noptions: a, b:a, c\nAnn Lee: b:a > c = a\nbo:\ncy: a\n"
+        for line_break in filter(lambda c: len(f"a{c}b".splitlines()) > 1, map(chr, range(0x3000))):
+            for at in range(len(text)):
+                for rest in (text[at:], text[at + 1 :]):
+                    edited = text[:at] + line_break + rest
+                    if mistake_in(edited) is None:
+                        shown = "\n".join(edited.splitlines())
+                        self.assertIsNone(mistake_in(shown), repr(edited))
+                        self.assertEqual(parse(edited), parse(shown))
+
     def test_discussing_is_always_an_option(self):
         self.assertEqual(parse(HEADING + "ann: discuss").options, ["a", "b", "discuss"])
 
