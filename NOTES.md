@@ -31,7 +31,7 @@
   between a winner's lost or drawn contests, go to the first in listing order.
 - A vote with no ballots, or only blank ones, is a tie between all its options.
 - One mistake refuses the whole file, so no ballot is dropped silently. Mistakes include an unknown
-  option, an option that's ranked twice, a voter who votes twice, and a comment that runs on past a
+  option, an option that's ranked twice, a voter who votes twice, and any line that runs on past a
   line break other than LF or CR LF.
 - `recount` goes on past a refused file, and says below its totals how many it left out.
 - An option's name is one word, without `>`, `=`, a comma or a character that can't be printed, and

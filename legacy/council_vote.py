@@ -56,9 +56,9 @@ def _entries(text):
     """Yields the number, label and value of each line that isn't blank or a comment."""
     for line, content in enumerate(text.removeprefix("\ufeff").split("\n"), start=1):
         content = content.strip()
-        if content.startswith("#") and len(content.splitlines()) > 1:
+        if len(content.splitlines()) > 1:
             # What follows another kind of line break may be a ballot, which would be dropped.
-            raise BallotError(line, "a comment must end with LF or CR LF")
+            raise BallotError(line, "a line must end with LF or CR LF")
         if not content or content.startswith("#"):
             continue
         label, colon, value = content.partition(":")

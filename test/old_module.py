@@ -13,6 +13,9 @@ from council_vote import Ballot, BallotError, Vote, parse, tally
 
 HEADING = "vote: Test\noptions: a, b\n"
 
+# What an editor may show as the end of a line, besides LF.
+LINE_BREAKS = "\r\v\f\x1c\x1d\x1e\x85\u2028\u2029"
+
 
 def mistake_in(text):
     """Returns why the text is refused, or None if it's accepted."""
@@ -31,10 +34,10 @@ class Parsing(unittest.TestCase):
         self.assertEqual(parse(text), Vote("RFC #7: go?", ["a", "discuss", "c++"], ballots))
 
     def test_a_comment_cannot_hide_a_ballot_that_an_editor_shows_on_its_own_line(self):
-        for line_break in "\r\v\f\x85\u2028\u2029":
+        for line_break in LINE_BREAKS:
             self.assertEqual(
                 mistake_in(f"{HEADING}# Late{line_break}ann: a\nbo: b"),
-                "line 3: a comment must end with LF or CR LF",
+                "line 3: a line must end with LF or CR LF",
             )
 
     def test_a_ballot_cannot_run_into_the_next_one(self):
@@ -51,7 +54,7 @@ class Parsing(unittest.TestCase):
 
     def test_a_file_is_refused_unless_it_reads_the_same_as_the_lines_that_an_editor_shows(self):
         text = "# Minutes: x\nvote: A: b\noptions: a, b:a, c\nAnn Lee: b:a > c = a\nbo:\ncy: a\n"
-        for line_break in filter(lambda c: len(f"a{c}b".splitlines()) > 1, map(chr, range(0x3000))):
+        for line_break in LINE_BREAKS:
             for at in range(len(text)):
                 for rest in (text[at:], text[at + 1 :]):
                     edited = text[:at] + line_break + rest
@@ -172,10 +175,10 @@ class Names(unittest.TestCase):
         controls = [chr(code) for code in [*range(0x20), *range(0x7F, 0xA0)] if chr(code) != "\n"]
         for mark in [">", "=", " ", "\u00a0", "\u200b", "\u2028", "\u202e", *controls]:
             name = f"a{mark}b"
-            self.assertEqual(
-                mistake_in(f"vote: Test\noptions: c, {name}"),
-                f'line 2: {name!r} must be one word, without ">" or "="',
-            )
+            expected = f'line 2: {name!r} must be one word, without ">" or "="'
+            if mark in LINE_BREAKS:
+                expected = "line 2: a line must end with LF or CR LF"
+            self.assertEqual(mistake_in(f"vote: Test\noptions: c, {name}"), expected)
 
 
 class Tallying(unittest.TestCase):
