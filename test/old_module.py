@@ -116,6 +116,7 @@ class Names(unittest.TestCase):
         ("vi\u1ec7t", "vie\u0302\u0323t"),
         ("ann", "\uff41\uff4e\uff4e"),
         ("\u03c0\u03b1\u0390", "\u03a0\u0391\u03aa\u0301"),  # No capital has both accents.
+        ("ann\u2764", "ann\u2764\ufe0f"),  # Some keyboards add a selector to an emoji.
     ]
     SAME_BUT_FOR_SPACING = [
         ("Ann Lee", "Ann   Lee"),
@@ -125,6 +126,7 @@ class Names(unittest.TestCase):
         ("Ann Lee", "Ann \u200b Lee"),
         ("ann", "ann\u200b"),
         ("ann", "\ufeffann"),
+        ("ann", "ann\x7f"),
     ]
 
     def test_a_voter_cannot_vote_again_by_retyping_their_name(self):
