@@ -1,10 +1,11 @@
 #!/usr/bin/env python3
 """Pins down what the older Python module does, faults included."""
 
+import re
 import sys
 import unittest
 from pathlib import Path
-from unicodedata import normalize
+from unicodedata import category, name as unicode_name, normalize
 
 sys.dont_write_bytecode = True
 sys.path.insert(0, str(Path(__file__).resolve().parent.parent / "legacy"))
@@ -24,6 +25,20 @@ def mistake_in(text):
     except BallotError as error:
         return str(error)
     return None
+
+
+def is_invisible(char):
+    """Goes by Unicode's names for the marks and letters that have no shape of their own."""
+    return (category(char) in ("Cc", "Cf") and not char.isspace()) or bool(
+        re.search(
+            "VARIATION SELECTOR|HANGUL.* FILLER|GRAPHEME JOINER|KHMER VOWEL INHERENT",
+            unicode_name(char, ""),
+        )
+    )
+
+
+ASSIGNED = [c for c in map(chr, range(sys.maxunicode + 1)) if category(c) not in ("Cn", "Co", "Cs")]
+INVISIBLE = list(filter(is_invisible, ASSIGNED))
 
 
 class Parsing(unittest.TestCase):
@@ -148,6 +163,20 @@ class Names(unittest.TestCase):
                     mistake_in(f"{HEADING}{letter}: a\n{retyped}: b"),
                     f"line 4: {retyped!r} has already voted",
                 )
+
+    def test_adding_a_character_makes_a_new_voter_just_when_it_can_be_seen(self):
+        for char in ASSIGNED:
+            if char != ":" and not char.isspace():
+                retyped = f"an{char}n"
+                self.assertEqual(
+                    mistake_in(f"{HEADING}ann: a\n{retyped}: b"),
+                    f"line 4: {retyped!r} has already voted" if is_invisible(char) else None,
+                )
+
+    def test_no_invisible_character_makes_a_new_option(self):
+        for char in INVISIBLE:
+            for options in (f"a, a{char}", f"a, discuss{char}", f"a, {char}"):
+                self.assertIsNotNone(mistake_in(f"vote: Test\noptions: {options}"), ascii(options))
 
     def test_an_option_cannot_be_listed_again_by_retyping_it(self):
         for pair in self.SAME_WORDS:
