@@ -36,7 +36,7 @@
 - `recount` goes on past a refused file, and says below its totals how many it left out.
 - An option's name is one word, without `>`, `=`, a comma or a character that can't be printed, and
   ballots must spell it exactly.
-- Two options, or two voters, can't have names that differ only in case, spacing, invisible format
+- Two options, or two voters, can't have names that differ only in case, spacing, invisible
   characters or how an accent was typed. No voter can be named `vote` or `options`, in any case.
 - `simulate` prints only the changed votes, each with its ballots in the form of a saved vote.
 - Generated voters choose independently and at random, so close votes are commoner than in a real

@@ -12,10 +12,16 @@ A saved vote looks like this:
     bo: discuss
 """
 
+import re
 import unicodedata
 from collections import namedtuple
 
 KEEP_DISCUSSING = "discuss"
+
+# The marks and letters that Unicode lists as "default ignorable", such as variation selectors.
+_SHAPELESS = re.compile(
+    "[\u034f\u115f\u1160\u17b4\u17b5\u180b-\u180f\u3164\ufe00-\ufe0f\uffa0\U000e0100-\U000e01ef]"
+)
 
 Vote = namedtuple("Vote", "title options ballots")
 
@@ -76,24 +82,30 @@ def _heading(entries, expected, placeholder, last_line):
 
 def _name_key(name):
     """Names that differ only in case, spacing or how an accent was typed have the same key."""
-    if not name.isascii():
-        # Format characters, such as a zero-width space, can't be seen.
-        name = "".join(char for char in name if unicodedata.category(char) != "Cf")
+    if not (name.isascii() and name.isprintable()):
+        name = "".join(char for char in name if not _is_invisible(char))
     # Accents are taken apart first, since some letters have a one-piece form in only one case.
     folded = unicodedata.normalize("NFKD", name).casefold()
     return " ".join(folded.split())
 
 
+def _is_invisible(char):
+    if unicodedata.category(char) in ("Cc", "Cf"):  # Such as NUL, or a zero-width space
+        return not char.isspace()
+    return _SHAPELESS.match(char) is not None
+
+
 def _parse_options(line, text):
     options, keys = [], set()
     for name in (part.strip() for part in text.split(",")):
-        if not name or not name.isprintable() or any(mark in name for mark in " >="):
+        key = _name_key(name)
+        if not key or not name.isprintable() or any(mark in name for mark in " >="):
             raise BallotError(line, f'{name!r} must be one word, without ">" or "="')
-        if _name_key(name) in keys:
+        if key in keys:
             raise BallotError(line, f"{name!r} is listed twice")
-        if _name_key(name) == KEEP_DISCUSSING and name != KEEP_DISCUSSING:
+        if key == KEEP_DISCUSSING and name != KEEP_DISCUSSING:
             raise BallotError(line, f"write {name!r} as {KEEP_DISCUSSING!r}")
-        keys.add(_name_key(name))
+        keys.add(key)
         options.append(name)
 
     if KEEP_DISCUSSING not in options:
