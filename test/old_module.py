@@ -78,6 +78,13 @@ class Parsing(unittest.TestCase):
                         self.assertIsNone(mistake_in(shown), repr(edited))
                         self.assertEqual(parse(edited), parse(shown))
 
+    def test_a_withdrawn_ballot_is_not_counted_when_two_files_are_joined(self):
+        # Each file began with a byte-order mark.
+        self.assertEqual(
+            mistake_in(f"\ufeff{HEADING}ann: a\n\ufeff# bo: b"),
+            "line 4: '\\ufeff# bo' isn't a voter's name",
+        )
+
     def test_discussing_is_always_an_option(self):
         self.assertEqual(parse(HEADING + "ann: discuss").options, ["a", "b", "discuss"])
 
