@@ -180,6 +180,13 @@ class Names(unittest.TestCase):
                     f"line 4: {retyped!r} has already voted" if is_invisible(char) else None,
                 )
 
+    def test_what_looks_like_a_comment_or_has_no_name_is_never_a_ballot(self):
+        for char in INVISIBLE:
+            for voter in (char, f"{char} {char}", f"{char}#bo", f"{char} # Late"):
+                self.assertEqual(
+                    mistake_in(f"{HEADING}{voter}: a"), f"line 3: {voter!r} isn't a voter's name"
+                )
+
     def test_no_invisible_character_makes_a_new_option(self):
         for char in INVISIBLE:
             for options in (f"a, a{char}", f"a, discuss{char}", f"a, {char}"):
