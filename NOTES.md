@@ -38,6 +38,8 @@
   ballots must spell it exactly.
 - Two options, or two voters, can't have names that differ only in case, spacing, invisible
   characters or how an accent was typed. No voter can be named `vote` or `options`, in any case.
+- A line that only looks like a comment, or shows no name, because of invisible characters is a
+  mistake.
 - `simulate` prints only the changed votes, each with its ballots in the form of a saved vote.
 - Generated voters choose independently and at random, so close votes are commoner than in a real
   council. Half rank everything, and the rest stop at a random place.

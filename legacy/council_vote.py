@@ -49,6 +49,9 @@ def parse(text):
     ballots, voters, known = [], set(), set(options)
     for line, voter, ranking in entries:
         key = _name_key(voter)
+        if not key or key.startswith("#"):
+            # Invisible characters make this look like a comment, or like a ballot with no name.
+            raise BallotError(line, f"{voter!r} isn't a voter's name")
         if key in ("vote", "options"):
             raise BallotError(line, f'a file has only one "{key}:" line')
         if key in voters:
