@@ -161,6 +161,15 @@ test "simulate prints what the model does: the changed votes, and totals for the
   })
 }
 
+test "a refused file's name can't hide its message, or add a line to it" with scenarios {
+  with_tool(() => {
+    (name, shown) = each(("a\u{1b}[8m", "a\u{fffd}[8m"), ("a\nb", "a\u{fffd}b"))
+    write_file("./{name}", lunch + "bo: pie\n")
+    expect run_command("tally '{name}'").stderr
+      == "council: {shown}:4: 'pie' isn't one of the options\n"
+  })
+}
+
 test "a file's name and contents can't control the terminal" with scenarios {
   with_tool(() => {
     write_file("a\u{1b}b", "vote: c\u{1b}d\noptions: soup\n")
