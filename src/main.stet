@@ -30,12 +30,14 @@ data Simulation {
 Command is cli.Cli
 Simulation is cli.Cli
 
+fn shown_name(file: cli.File) -> Text { printf.replace_control_chars(file.text()) }
+
 // Returns none if the file can't be used, after saying why.
 fn read_vote(file: cli.File) -> Vote? {
   Legacy.parse(io.read_text(file.path())) catch e {
     io.print_error(match e {
       io.Error(error) => "council: {error.unquoted()}"
-      Mistake(mistake) => "council: {file.text()}:{mistake.line}: {mistake.message}"
+      Mistake(mistake) => "council: {shown_name(file)}:{mistake.line}: {mistake.message}"
     })
 
     return none
@@ -63,7 +65,7 @@ fn recount_saved(files: [cli.File]) -> u8 {
 
     recount = Recount.new(vote, Legacy.tally(vote))
     summary.add(recount)
-    Console.print("{printf.replace_control_chars(file.text())}: {explain.heading(vote)}")
+    Console.print("{shown_name(file)}: {explain.heading(vote)}")
     print(indented(recount_report.describe(vote, recount)) + [""])
   }
 
