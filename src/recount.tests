@@ -24,6 +24,17 @@ test "a winner that stays can still have depended on something" {
   expect findings(vote_of("a b discuss", groups)) == "a -> a: circle listing_order"
 }
 
+test "a circle doesn't take the blame for a new winner that drew every contest" {
+  // a wins the circle in both tallies. discuss isn't on it, and is the only change.
+  groups = [
+    (3, "a > b > c > discuss"),
+    (2, "b > c > a > discuss"),
+    (2, "c > a > b > discuss"),
+    (7, "discuss > a = b = c"),
+  ]
+  expect findings(vote_of("a b c discuss", groups)) == "a -> a discuss: circle listing_order draws"
+}
+
 test "unranked options and circles aren't blamed when they made no difference" {
   expect findings(vote_of("a b discuss", [(2, "a > b > discuss"), (1, "b")])) == "a -> a: "
   circle_of_losers = [
