@@ -160,6 +160,13 @@ pub fn Recount.causes(self) -> List<Cause> {
   // No change goes unexplained.
   claim if @has_changed() { not result.is_empty() }
 
+  // Each winner that the old method passes over, on the same counts, has a cause that fits it.
+  claim every winner in @tally.winners {
+    if not leads(@tally.counts, winner) {
+      result.has(if is_unbeaten(@tally.counts, winner) { Cause.draws } else { Cause.circle })
+    }
+  }
+
   // A circle is only blamed if a chain of victories leads from a winner back to that winner.
   claim if result.has(:circle) {
     any winner in @tally.winners { chains.has_chain(@tally.counts, winner, winner, 1) }
