@@ -46,7 +46,7 @@ A result can depend on several things, even if its winner stays the same.
 | unranked options | Counting them last changes who leads the old tally, or who wins by the Schulze method |
 | circular preferences | A new winner lost a head-to-head contest, and makes up for it by a chain |
 | listing order | Several options shared the old tally's lead, so the first one listed won |
-| drawn contests | The methods disagree on the same counts, though no new winner lost a contest |
+| drawn contests | On the new counts, the old method passes over an unbeaten winner, or lets a loser share its lead |
 
 ## How sure it is
 **Proved,** for any vote once it's parsed, and any tally that finishes:
@@ -62,7 +62,9 @@ A result can depend on several things, even if its winner stays the same.
 **Proved,** for any recount that finishes, taking the old module's counts and winner as given:
 - A result counts as changed unless the old winner wins alone, and a change always has a cause.
 - Each cause is blamed exactly when the table above says. A blamed circle has a winner on it, and
-  draws are only blamed if a winner drew a contest and none lost one.
+  draws are only blamed if an unbeaten winner drew a contest.
+- If the old method passes over a winner on the new counts, a circle is blamed if that winner lost a
+  contest, and draws if it didn't.
 - The lost or drawn contest that's picked to explain a cause is one that a winner really lost or drew.
 - An option that beats every other, on both the old counts and the new, is unchanged and has no cause.
 - Adding a recount to the summary counts it once: as changed or unchanged, as a tie if it is one, and

@@ -159,9 +159,14 @@ fn causes(ignored: Poll, counted: Poll) -> List<(Text, Text)> {
     found.push(("listing order", "{shared}, and {old_leaders[0]} was listed first"))
   }
 
-  if lost is none and counted.leaders() != winners {
-    (winner, rival) = contests.first_where(((a, b)) => not counted.beats(a, b))
-      else panic("the methods agree on an option that beats every other")
+  leaders = counted.leaders()
+  held_back = winners
+    .filter(winner => not counted.options.any(rival => counted.beats(rival, winner)))
+    .filter(winner => not leaders.has(winner) or not leaders.all(leader => winners.has(leader)))
+  if held_back.first() is some(winner) {
+    rival = counted.options.first_where(
+      rival => rival != winner and not counted.beats(winner, rival)
+    ) else panic("the methods agree on an option that beats every other")
     draw = "draws {counted.support(winner, rival)}-{counted.support(rival, winner)} with {rival}"
     found.push(
       (

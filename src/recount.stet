@@ -114,9 +114,17 @@ pub spec fn applies(cause: Cause, past: OldResult, counts: Grid) -> Bool {
     :listing_order => any option in 0..counts.size() {
       option != past.winner and leads(past.counts, option)
     }
-    :draws => not has_a_beaten_winner(counts)
-      and any option in 0..counts.size() { leads(counts, option) != wins(counts, option) }
+    :draws => any option in 0..counts.size() { is_held_back(counts, option) }
   }
+}
+
+// An unbeaten winner that the old method passes over, or that a loser shares the lead with. Only
+// its draws can do that.
+spec fn is_held_back(counts: Grid, option: Int) -> Bool {
+  wins(counts, option)
+    and is_unbeaten(counts, option)
+    and (not leads(counts, option)
+      or any rival in 0..counts.size() { leads(counts, rival) and not wins(counts, rival) })
 }
 
 spec fn has_a_beaten_winner(counts: Grid) -> Bool {
@@ -137,19 +145,13 @@ pub fn Recount.depended_on(self, cause: Cause) -> Bool {
 
   proof same_options_make_the_same_list(@old_leaders, @leaders_with_unranked, size)
   proof same_options_make_the_same_list(@winners_without_unranked, @tally.winners, size)
-  proof same_options_make_the_same_list(@leaders_with_unranked, @tally.winners, size)
-  proof if @lost_contest() is none and @drawn_contest() is none {
-    methods_agree_without_defeats_or_draws(self)
-  }
 
   match cause {
     :unranked =>
       @old_leaders != @leaders_with_unranked or @winners_without_unranked != @tally.winners
     :circle => @lost_contest() is not none
     :listing_order => @old_leaders.size > 1
-    :draws => @leaders_with_unranked != @tally.winners
-      and @lost_contest() is none
-      and @drawn_contest() is not none
+    :draws => @drawn_contest() is not none
   }
 }
 
@@ -172,17 +174,16 @@ pub fn Recount.causes(self) -> List<Cause> {
     any winner in @tally.winners { chains.has_chain(@tally.counts, winner, winner, 1) }
   }
 
-  // Draws are only blamed if no winner lost a contest, and a winner drew one.
+  // Draws are only blamed if the methods disagree, and an unbeaten winner drew a contest.
   claim if result.has(:draws) {
-    (every winner in @tally.winners { is_unbeaten(@tally.counts, winner) })
-      and @drawn_contest() is not none
+    @leaders_with_unranked != @tally.winners and @drawn_contest() is not none
   }
 
   proof if @lost_contest() is some(contest) {
     defeat_of_a_winner_is_on_a_circle(@tally, contest.winner, contest.rival)
-  } else if @drawn_contest() is none {
-    methods_agree_without_defeats_or_draws(self)
   }
+
+  proof schulze.losers_are_outranked_by_a_winner(@tally, 0)
 
   Cause.all.filter(cause => @depended_on(cause))
 }
@@ -227,27 +228,36 @@ pub fn Recount.lost_contest(self) -> Contest? {
   none
 }
 
-// A contest that one of the winners drew.
+// A contest whose draw kept an unbeaten winner from the old method's lead, or let a loser share it.
 pub fn Recount.drawn_contest(self) -> Contest? {
   claim if result is some(contest) {
     @tally.winners.has(contest.winner)
+      and is_held_back(@tally.counts, contest.winner)
       and contest.rival < @tally.counts.size()
       and contest.rival != contest.winner
       and @tally.counts.at(contest.winner, contest.rival)
         == @tally.counts.at(contest.rival, contest.winner)
   } else {
-    every winner in @tally.winners {
-      every rival in 0..@tally.counts.size() { not is_drawn(@tally.counts, winner, rival) }
-    }
+    every option in 0..@tally.counts.size() { not is_held_back(@tally.counts, option) }
   }
 
-  for winner in @tally.winners {
-    for rival in 0..@tally.counts.size() {
-      if is_drawn(@tally.counts, winner, rival) { return Contest { winner, rival } }
-    }
+  winner = try @tally.winners.first_where(winner => @holds_back(winner))
+  for rival in 0..@tally.counts.size() {
+    if is_drawn(@tally.counts, winner, rival) { return Contest { winner, rival } }
   }
 
+  // With no draw and no defeat, it would lead alone.
+  proof both_methods_pick_a_champion(@tally.counts, winner)
   none
+}
+
+fn Recount.holds_back(self, winner: Size) -> Bool {
+  proved require @tally.winners.has(winner)
+  claim result == is_held_back(@tally.counts, winner)
+
+  if any rival in 0..@tally.counts.size() { beats(@tally.counts, rival, winner) } { return false }
+  not @leaders_with_unranked.has(winner)
+    or @leaders_with_unranked.any(leader => not @tally.winners.has(leader))
 }
 
 fn is_drawn(counts: Grid, a: Int, b: Int) -> Bool { a != b and counts.at(a, b) == counts.at(b, a) }

@@ -48,14 +48,15 @@ test "unranked options and circles aren't blamed when they made no difference" {
 test "draws aren't blamed for a tie that both methods find" {
   tie = each("a = b", "a = b = c", "a = b = c = d")
   recount = recount_of(vote_of("a b c d discuss", [(1, tie)]))
-  expect recount.tally.winners.size > 1 and recount.drawn_contest() is not none
+  expect recount.tally.winners.size > 1 and recount.drawn_contest() is none
   expect not recount.depended_on(:draws)
 }
 
 test "a drawn contest is between a winner and an option that it drew with" {
   expect recount_of(samples.drawn_vote()).drawn_contest() == Contest { winner: 0, rival: 2 }
-  expect recount_of(vote_of("a b c discuss", [(1, "b = c = discuss > a")])).drawn_contest()
-    == Contest { winner: 1, rival: 2 }
+  expect recount_of(vote_of("a b discuss", [(1, "b > a"), (1, "discuss")])).drawn_contest()
+    == Contest { winner: 2, rival: 0 }
+  expect recount_of(vote_of("a b c discuss", [(1, "b = c = discuss > a")])).drawn_contest() is none
   expect recount_of(vote_of("a b discuss", [(1, "b > a = discuss")])).drawn_contest() is none
 }
 

@@ -29,19 +29,6 @@ proof fn both_methods_pick_a_champion(counts: Grid, champion: Int) {
   }
 }
 
-proof fn methods_agree_without_defeats_or_draws(recount: Recount) {
-  require every winner in recount.tally.winners { is_champion(recount.tally.counts, winner) }
-  claim recount.leaders_with_unranked == recount.tally.winners
-
-  schulze.losers_are_outranked_by_a_winner(recount.tally, 0)
-  champion = recount.tally.winners[0]
-  schulze.champion_wins_alone(recount.tally, champion)
-  both_methods_pick_a_champion(recount.tally.counts, champion)
-
-  found = recount.leaders_with_unranked
-  prove every leader in found { leader == champion } by { prove found.has(leader) }
-}
-
 // So comparing two lists of leaders or winners is the same as comparing who is in them.
 proof fn same_options_make_the_same_list(a: [Size], b: [Size], size: Size) {
   require (every option in a { option < size }), every i in 1..a.size { a[i - 1] < a[i] }
