@@ -78,6 +78,27 @@ test "each sentence takes its options and its score from the counts that it's ab
     """
 }
 
+test "the draw that's named is the new winner's, and not one of the old winner that stays" {
+  ballots = [(1, "discuss"), (1, "c > b > discuss > a"), (1, "a > b > c = discuss")]
+  lines = lines_of(vote_of("a b c discuss", ballots))
+  expect lines[0] == "Changed: from b to a tie between b and c"
+  expect lines[3].starts_with("Depended on drawn contests: c is unbeaten, but draws 1-1 with a,")
+}
+
+test "the circle that's named is a new winner's, and not one of the old winner that stays" {
+  lines = lines_of(vote_of("a b c d e discuss", [
+    (1, "d > discuss > b > e > c > a"),
+    (1, "c > e > discuss > a > d > b"),
+    (1, "a > d > b > c > discuss = e"),
+    (1, "a = b"),
+    (1, "c = e"),
+    (1, "d > discuss > e > b"),
+  ]))
+  expect lines[0] == "Changed: from d to a tie between d, e and discuss"
+  expect lines[2]
+    == "Depended on circular preferences: e beats a 4-2, a beats d 3-2, d beats e 3-2."
+}
+
 test "an unchanged winner gets no tables" {
   expect lines_of(vote_of("a discuss", [(1, "a > discuss")])) == ["Unchanged: a"]
 }
