@@ -219,6 +219,13 @@ pub fn Recount.lost_contest(self) -> Contest? {
     }
   }
 
+  // If the old method passes over a beaten winner, the contest is such a winner's.
+  claim if result is some(contest) and leads(@tally.counts, contest.winner) {
+    every winner in @tally.winners {
+      leads(@tally.counts, winner) or is_unbeaten(@tally.counts, winner)
+    }
+  }
+
   for winner in @tally.winners {
     for rival in 0..@tally.counts.size() {
       if beats(@tally.counts, rival, winner) { return Contest { winner, rival } }
@@ -239,6 +246,13 @@ pub fn Recount.drawn_contest(self) -> Contest? {
         == @tally.counts.at(contest.rival, contest.winner)
   } else {
     every option in 0..@tally.counts.size() { not is_held_back(@tally.counts, option) }
+  }
+
+  // If the old method passes over an unbeaten winner, the contest is such a winner's.
+  claim if result is some(contest) and leads(@tally.counts, contest.winner) {
+    every winner in @tally.winners {
+      leads(@tally.counts, winner) or not is_unbeaten(@tally.counts, winner)
+    }
   }
 
   winner = try @tally.winners.first_where(winner => @holds_back(winner))
