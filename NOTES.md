@@ -27,8 +27,9 @@
 ## Other rules
 - A sole old winner that's now one of several counts as changed.
 - Circles and draws are judged on the new counts. A circle among losers alone isn't reported.
-- Where several chains are strongest, a report shows the shortest. Other choices between chains, or
-  between a winner's lost or drawn contests, go to the first in listing order.
+- Where several chains are strongest, a report shows the shortest. The circle or the draw that it
+  names is that of a winner that the old method passes over on the new counts, if there is one.
+  Other choices between chains, winners or contests go to the first in listing order.
 - A vote with no ballots, or only blank ones, is a tie between all its options.
 - One mistake refuses the whole file, so no ballot is dropped silently. Mistakes include an unknown
   option, an option that's ranked twice, a voter who votes twice, and any line that runs on past a

@@ -66,6 +66,7 @@ A result can depend on several things, even if its winner stays the same.
 - If the old method passes over a winner on the new counts, a circle is blamed if that winner lost a
   contest, and draws if it didn't.
 - The lost or drawn contest that's picked to explain a cause is one that a winner really lost or drew.
+  It belongs to a winner that the old method passes over, if that cause fits such a winner.
 - An option that beats every other, on both the old counts and the new, is unchanged and has no cause.
 - Adding a recount to the summary counts it once: as changed or unchanged, as a tie if it is one, and
   in the row of each of its causes.

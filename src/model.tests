@@ -145,9 +145,10 @@ fn causes(ignored: Poll, counted: Poll) -> List<(Text, Text)> {
     found.push(("unranked options", "counting them last turns {method} {change}"))
   }
 
-  contests = winners
-    .flat_map(winner => counted.options.map(rival => (winner, rival)))
-    .filter(((winner, rival)) => winner != rival)
+  // Winners that the old method passes over are explained first.
+  leaders = counted.leaders()
+  to_explain = winners.sorted_by(winner => leaders.has(winner))
+  contests = to_explain.flat_map(winner => counted.options.map(rival => (winner, rival)))
   lost = contests.first_where(((winner, rival)) => counted.beats(rival, winner))
   if lost is some((winner, rival)) {
     chain = counted.best_chain(winner, rival) else panic("a winner makes up for each defeat")
@@ -159,8 +160,7 @@ fn causes(ignored: Poll, counted: Poll) -> List<(Text, Text)> {
     found.push(("listing order", "{shared}, and {old_leaders[0]} was listed first"))
   }
 
-  leaders = counted.leaders()
-  held_back = winners
+  held_back = to_explain
     .filter(winner => not counted.options.any(rival => counted.beats(rival, winner)))
     .filter(winner => not leaders.has(winner) or not leaders.all(leader => winners.has(leader)))
   if held_back.first() is some(winner) {

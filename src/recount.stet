@@ -226,10 +226,9 @@ pub fn Recount.lost_contest(self) -> Contest? {
     }
   }
 
-  for winner in @tally.winners {
-    for rival in 0..@tally.counts.size() {
-      if beats(@tally.counts, rival, winner) { return Contest { winner, rival } }
-    }
+  winner = try @winner_to_explain(@beaten_winners())
+  for rival in 0..@tally.counts.size() {
+    if beats(@tally.counts, rival, winner) { return Contest { winner, rival } }
   }
 
   none
@@ -255,7 +254,7 @@ pub fn Recount.drawn_contest(self) -> Contest? {
     }
   }
 
-  winner = try @tally.winners.first_where(winner => @holds_back(winner))
+  winner = try @winner_to_explain(@held_back_winners())
   for rival in 0..@tally.counts.size() {
     if is_drawn(@tally.counts, winner, rival) { return Contest { winner, rival } }
   }
@@ -265,13 +264,33 @@ pub fn Recount.drawn_contest(self) -> Contest? {
   none
 }
 
-fn Recount.holds_back(self, winner: Size) -> Bool {
-  proved require @tally.winners.has(winner)
-  claim result == is_held_back(@tally.counts, winner)
+// One that the old method passes over says the most about why the methods disagree.
+fn Recount.winner_to_explain(self, winners: [Size]) -> Size? {
+  winners.first_where(winner => not @leaders_with_unranked.has(winner)) else winners.first()
+}
 
-  if any rival in 0..@tally.counts.size() { beats(@tally.counts, rival, winner) } { return false }
-  not @leaders_with_unranked.has(winner)
-    or @leaders_with_unranked.any(leader => not @tally.winners.has(leader))
+fn Recount.beaten_winners(self) -> List<Size> {
+  claim every option: Size {
+    result.has(option) == (@tally.winners.has(option) and not is_unbeaten(@tally.counts, option))
+  }
+
+  @tally.winners.filter(winner => is_beaten(@tally.counts, winner))
+}
+
+fn Recount.held_back_winners(self) -> List<Size> {
+  claim every option: Size {
+    result.has(option) == (@tally.winners.has(option) and is_held_back(@tally.counts, option))
+  }
+
+  has_losing_leader = @leaders_with_unranked.any(leader => not @tally.winners.has(leader))
+  @tally.winners.filter(winner => {
+    not is_beaten(@tally.counts, winner)
+      and (has_losing_leader or not @leaders_with_unranked.has(winner))
+  })
+}
+
+fn is_beaten(counts: Grid, option: Int) -> Bool {
+  any rival in 0..counts.size() { beats(counts, rival, option) }
 }
 
 fn is_drawn(counts: Grid, a: Int, b: Int) -> Bool { a != b and counts.at(a, b) == counts.at(b, a) }
