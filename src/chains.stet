@@ -65,6 +65,7 @@ pub fn strengths(counts: Grid) -> Grid {
 // Returns the options along a strongest chain, to show a reader. The search is breadth first, so
 // it's also a shortest one.
 pub fn strongest(counts: Grid, best: Grid, from: Size, to: Size) -> List<Int>? {
+  proved require are_strengths_of(counts, best)
   claim (result is none) == (best.at(from, to) == 0)
   claim if result is some(chain) { is_chain(counts, chain, from, to, best.at(from, to)) }
 

@@ -67,6 +67,7 @@ pub fn table(vote: Vote, counts: Grid) -> List<Text> {
 
 // Shows the strongest chain from a winner to another option, and the strongest one back.
 pub fn comparison(vote: Vote, tally: Tally, winner: Size, other: Size) -> List<Text> {
+  proved require schulze.is_right(tally)
   require not outranks(tally.strengths, other, winner)
 
   verb = if outranks(tally.strengths, winner, other) { "outranks" } else { "is level with" }
@@ -75,6 +76,8 @@ pub fn comparison(vote: Vote, tally: Tally, winner: Size, other: Size) -> List<T
 }
 
 fn chain_line(vote: Vote, tally: Tally, from: Size, to: Size) -> Text {
+  proved require schulze.is_right(tally)
+
   chain = chains.strongest(tally.counts, tally.strengths, from, to)
     else return "no chain leads from {vote.options[from]} to {vote.options[to]}"
 
