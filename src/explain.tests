@@ -68,6 +68,11 @@ test "the whole report is the model's, for any ballots" (sheets: Sheets) {
   expect report_of(vote) == model.tally_report(vote).join("\n")
 }
 
+test "a long title is shown whole" {
+  title = "Shall we? ".repeat(1000) + "Well?"
+  expect heading(Vote { ..vote_of("discuss", []), title }) == "{title} (0 ballots)"
+}
+
 test "a title can't control the terminal" {
   vote = Vote { ..vote_of("discuss", [(1, "discuss")]), title: "a\u{1b}[2J" }
   expect heading(vote) == "a\u{fffd}[2J (1 ballot)"

@@ -1,3 +1,5 @@
+import sim
+import tasks
 import ./samples { Sheets, saved_text, vote_from }
 import ./vote { Ballot }
 
@@ -23,6 +25,13 @@ test "the old tally comes back with its counts" {
   vote = Legacy.parse("vote: Test\noptions: a, b\nann: a\nbo: a\ncy: b > a")
   expect Legacy.tally(vote)
     == OldResult { winner: 1, counts: Grid { rows: [[0, 0, 0], [1, 0, 0], [0, 0, 0]] } }
+}
+
+test "old counts of the wrong size stop the program" {
+  vote = Legacy.parse("vote: Test\noptions: a")
+  Legacy.tally.answer_next(OldResult { winner: 0, counts: Grid { rows: [[0]] } })
+  sim.allow_panics(1)
+  expect tasks.isolated(() => Legacy.tally(vote)) fails tasks.StopReport { .. }
 }
 
 test "any text is parsed and tallied, or else refused" (options: Text, ballots: Text) {

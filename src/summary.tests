@@ -15,6 +15,16 @@ test "a tie of any size counts as one tie" {
   expect lines_for([vote_of("a b discuss c d", [(1, ballot)])])[0].ends_with(": {expected}.")
 }
 
+test "every large total has its thousands marked" {
+  split = Split { changed: 2000, unchanged: 3000 }
+  summary = Summary { votes: split, ties: 1000, by_cause: Map.of_pairs([(Cause.draws, split)]) }
+  expect summary.lines().join("\n") == """
+    Recounted 5,000 votes: 2,000 changed, 1,000 tied.
+      depended on     changed  unchanged
+      drawn contests    2,000      3,000
+    """
+}
+
 test "each cause has its own row, and a vote is in every row that applies" {
   unchanged_circle =
     vote_of("a b discuss", [(3, "a > b > discuss"), (2, "b > discuss > a"), (2, "discuss > a > b")])
