@@ -4,9 +4,14 @@
 - **How strong is a victory?** SPEC.md doesn't say. Here it's the number of ballots on the winning
   side ("winning votes", the usual choice), so 5-4 is stronger than 4-0. Measuring by the margin
   can settle a circle differently when ballots leave options unranked or rank them equal.
+  Also, 4-2 is no stronger than 4-3, so a circle with those as its weakest victories is a tie.
+  Counting the victory with fewer opponents as stronger would give it one winner.
 - **Is a fourth cause welcome?** SPEC.md names three. A winner can also change only because
   head-to-head contests were drawn, which the old tally scores like defeats. That's reported as
   "drawn contests", so that it isn't blamed on a circle that isn't there.
+- **Should a circle that only the old counts have be reported?** Here it isn't. It comes from
+  ignoring unranked options, so the report blames those if they changed a lead or a winner. Judging
+  circles on both sets of counts would blame one in more votes.
 - **Does keeping on discussing have special powers?** Here it has none, in either tally: it wins,
   loses and ties like a proposal. There's no quorum and no casting vote.
 - **Is this the council's file format?** No old module or saved vote came with SPEC.md, so the
@@ -14,6 +19,11 @@
   lead to the option that's listed first, which is how a result can depend on listing order.
 - **Are "Li An" and "Lian" one voter?** Here they're two. "Spacing" below means the kind and the
   number of spaces between words, and not where a name is split into words.
+- **Are "Işık" and "IŞIK" one voter?** Here they're two, as are "İpek" and "ipek", since "case" below
+  follows Unicode's default rules and not the Turkish ones. Treating every i alike would catch these,
+  but would refuse a file in which both Sıla and Sila vote. Look-alikes, such as a Latin and a
+  Cyrillic "a" or a straight and a curly apostrophe, differ too. Only a list of members could stop
+  every second ballot.
 
 ## Rules that must always hold
 1. An option that beats every other head to head wins, alone.

@@ -11,7 +11,8 @@ Building needs Python 3.11 or later, and a C compiler. Keep the folder main.fore
     tmp/main simulate --seed 7 --voters 5        # the same for ten generated votes
     tmp/main simulate --votes 10000 --proposals 3 --summary
 
-It exits with 1 if a file can't be read or has a mistake, and with 2 for a wrong command line.
+It exits with 1 if a file can't be read or has a mistake, with 2 for a wrong command line, and with
+101 if its output can't be written.
 
 ## A saved vote
     # A line that begins with # is a comment.
