@@ -40,7 +40,8 @@ any chain back. The winners are the options that nothing outranks.
         strength 5: forgejo beats discuss 5-2, discuss beats sourcehut 5-2
         strength 4: sourcehut beats forgejo 4-3
 
-A result can depend on several things, even if its winner stays the same.
+A result can depend on several things, even if its winner stays the same. The old method *passes
+over* an option if another one wins more contests.
 
 | It depended on | When |
 |-|-|
