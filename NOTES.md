@@ -1,31 +1,11 @@
 # Notes
 
 ## Open questions
-- **How strong is a victory?** SPEC.md doesn't say. Here it's the number of ballots on the winning
-  side ("winning votes", the usual choice), so 5-4 is stronger than 4-0. Measuring by the margin
-  can settle a circle differently when ballots leave options unranked or rank them equal.
-  Also, 4-2 is no stronger than 4-3, so a circle with those as its weakest victories is a tie.
-  Counting the victory with fewer opponents as stronger would give it one winner.
-- **Is a fourth cause welcome?** SPEC.md names three. A winner can also change only because
-  head-to-head contests were drawn, which the old tally scores like defeats. That's reported as
-  "drawn contests", so that it isn't blamed on a circle that isn't there.
-- **Should a circle that only the old counts have be reported?** Here it isn't. It comes from
-  ignoring unranked options, so the report blames those if they changed a lead or a winner. Judging
-  circles on both sets of counts would blame one in more votes.
-- **Does keeping on discussing have special powers?** Here it has none, in either tally: it wins,
-  loses and ties like a proposal. There's no quorum and no casting vote.
-- **Is this the council's file format?** No old module or saved vote came with SPEC.md, so the
-  module in legacy/ and its format were written from its description. That module gives a shared
-  lead to the option that's listed first, which is how a result can depend on listing order.
-- **Are "Li An" and "Lian" one voter?** Here they're two. "Spacing" below means the kind and the
-  number of spaces between words, and not where a name is split into words.
-- **Are "Işık" and "IŞIK" one voter?** Here they're two, as are "İpek" and "ipek", since "case" below
-  follows Unicode's default rules and not the Turkish ones. Treating every i alike would catch these,
-  but would refuse a file in which both Sıla and Sila vote. Look-alikes, such as a Latin and a
-  Cyrillic "a" or a straight and a curly apostrophe, differ too. Only a list of members could stop
-  every second ballot.
+None.
 
 ## Rules that must always hold
+The rules about winners speak of the tally, and not of what `decide` adopts.
+
 1. An option that beats every other head to head wins, alone.
 2. Reordering the ballots or the options never changes the set of winners.
 3. A real tie is reported as a tie, and there's always at least one winner.
@@ -33,10 +13,17 @@
 5. Circular preferences are settled by the strongest chains of victories.
 6. Every changed winner is explained, with a cause, and with counts and chains that are true.
 7. Keeping on discussing is an option in every vote.
+8. No proposal is adopted without a quorum of members and the majority that it needs against `discuss`.
+9. With a quorum, a passing proposal that beats every other passing one is adopted.
+10. The chair only ever chooses among tied proposals.
+11. Reordering the ballots, the options or the rules never changes what's adopted or left tied.
 
 ## Other rules
+- A victory's opponents don't weaken it: 5-4 is stronger than 4-0, and 4-2 is no stronger than 4-3.
+- `discuss` has special powers only in `decide`. In either tally it wins, loses and ties like a proposal.
 - A sole old winner that's now one of several counts as changed.
-- Circles and draws are judged on the new counts. A circle among losers alone isn't reported.
+- Circles and draws are judged on the new counts. A circle among losers alone isn't reported, and
+  nor is one that only the old counts have.
 - Where several chains are strongest, a report shows the shortest. The circle or the draw that it
   names is that of a winner that the old method passes over on the new counts, if there is one.
   Other choices between chains, winners or contests go to the first in listing order.
@@ -49,8 +36,29 @@
   ballots must spell it exactly.
 - Two options, or two voters, can't have names that differ only in case, spacing, invisible
   characters or how an accent was typed. No voter can be named `vote` or `options`, in any case.
+- "Spacing" is the kind and number of spaces between words, so "Li An" and "Lian" are two names.
+  "Case" follows Unicode's default rules, so "Işık" and "IŞIK" are two. Look-alike letters differ too.
 - A line that only looks like a comment, or shows no name, because of invisible characters is a
   mistake.
 - `simulate` prints only the changed votes, each with its ballots in the form of a saved vote.
 - Generated voters choose independently and at random, so close votes are commoner than in a real
   council. Half rank everything, and the rest stop at a random place.
+
+### Deciding
+- A rules file has `member` lines, at least one and nobody twice. It may have one `quorum`, from 1 to
+  the number of members, one `chair`, who is a member, and one `needs` for each proposal of the vote,
+  above 1/2 and at most 1, in whole numbers up to 1000. Anything else is a mistake, as is a
+  non-member's ballot.
+- The quorum is the least number above half of the members, unless the rules give one. Every ballot
+  counts toward it, even a blank one.
+- A proposal passes if it beats `discuss`, and its side is at least any fraction that it needs of the
+  two sides together. If none passes, the council keeps discussing.
+- The Schulze method picks among those that pass, by chains through those alone. Of a tie, those that
+  the chair's ballot ranks highest are kept. If one is left it's adopted, and otherwise the tie stands.
+- A member's or chair's name is allowed and compared as a voter's is, so it can't hold a colon. The
+  report spells it as its `member` line does, with control characters replaced as in a title.
+- The rules' labels are in lower case, and `needs` must spell its proposal exactly. Numbers are plain
+  digits, and a fraction has no spaces. The report doesn't reduce it, so 4/6 stays 4/6.
+- Only one mistake is reported. The search goes through the rules' lines, then the quorum and the
+  chair against the members, then the vote, and then `needs` against its proposals. If there's no
+  member, the mistake is on the rules' last line.
