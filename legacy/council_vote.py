@@ -18,6 +18,8 @@ from collections import namedtuple
 
 KEEP_DISCUSSING = "discuss"
 
+_HEADINGS = ("vote", "options")
+
 # The marks and letters that Unicode lists as "default ignorable", such as variation selectors.
 _SHAPELESS = re.compile(
     "[\u034f\u115f\u1160\u17b4\u17b5\u180b-\u180f\u3164\ufe00-\ufe0f\uffa0\U000e0100-\U000e01ef]"
@@ -41,19 +43,17 @@ class BallotError(Exception):
 
 def parse(text):
     """Returns the Vote in the text, or raises BallotError for its first mistake."""
-    entries = _entries(text)
-    last_line = text.removesuffix("\n").count("\n") + 1
+    entries, last_line = read_entries(text), last_line_of(text)
     _, title = _heading(entries, "vote", "TITLE", last_line)
     options = _parse_options(*_heading(entries, "options", "NAME, NAME", last_line))
 
     ballots, voters, known = [], set(), set(options)
     for line, voter, ranking in entries:
-        key = _name_key(voter)
-        if not key or key.startswith("#"):
-            # Invisible characters make this look like a comment, or like a ballot with no name.
-            raise BallotError(line, f"{voter!r} isn't a voter's name")
-        if key in ("vote", "options"):
+        key = name_key(voter)
+        if key in _HEADINGS:
             raise BallotError(line, f'a file has only one "{key}:" line')
+        if not is_voters_name(voter, key):
+            raise BallotError(line, f"{voter!r} isn't a voter's name")
         if key in voters:
             raise BallotError(line, f"{voter!r} has already voted")
         voters.add(key)
@@ -61,7 +61,17 @@ def parse(text):
     return Vote(title, options, ballots)
 
 
-def _entries(text):
+def is_voters_name(name, key):
+    """Whether a ballot can carry the name, which has this key."""
+    # Invisible characters can make a line look like a comment, or like a ballot with no name.
+    return bool(key) and not key.startswith("#") and key not in _HEADINGS and ":" not in name
+
+
+def last_line_of(text):
+    return text.removesuffix("\n").count("\n") + 1
+
+
+def read_entries(text):
     """Yields the number, label and value of each line that isn't blank or a comment."""
     for line, content in enumerate(text.removeprefix("\ufeff").split("\n"), start=1):
         content = content.strip()
@@ -83,7 +93,7 @@ def _heading(entries, expected, placeholder, last_line):
     return line, value
 
 
-def _name_key(name):
+def name_key(name):
     """Names that differ only in case, spacing or how an accent was typed have the same key."""
     if not (name.isascii() and name.isprintable()):
         name = "".join(char for char in name if not _is_invisible(char))
@@ -101,7 +111,7 @@ def _is_invisible(char):
 def _parse_options(line, text):
     options, keys = [], set()
     for name in (part.strip() for part in text.split(",")):
-        key = _name_key(name)
+        key = name_key(name)
         if not key or not name.isprintable() or any(mark in name for mark in " >="):
             raise BallotError(line, f'{name!r} must be one word, without ">" or "="')
         if key in keys:

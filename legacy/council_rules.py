@@ -1,0 +1,100 @@
+"""Parses the council's rules. It reads lines and names just as council_vote does.
+
+A rules file has these lines, in any order:
+
+    member: ann
+    member: Bo Li
+    quorum: 2
+    chair: ann
+    needs: relicense 2/3
+"""
+
+import re
+from collections import namedtuple
+
+from council_vote import (
+    KEEP_DISCUSSING,
+    BallotError,
+    is_voters_name,
+    last_line_of,
+    name_key,
+    read_entries,
+)
+
+MAX_DENOMINATOR = 1000
+
+# The quorum and the chair are None if they aren't given, and the chair is spelt as a member.
+# `needs` has a Need for each proposal that has one.
+Rules = namedtuple("Rules", "members quorum chair needs")
+
+Need = namedtuple("Need", "line numerator denominator")
+
+
+def parse(text):
+    """Returns the Rules in the text, or raises BallotError for a mistake."""
+    members, needs, settings = {}, {}, {}
+    for line, label, value in read_entries(text):
+        if label == "member":
+            key = _member_key(line, value)
+            if key in members:
+                raise BallotError(line, f"{value!r} is listed twice")
+            members[key] = value
+        elif label == "needs":
+            proposal, need = _parse_need(line, value)
+            if proposal in needs:
+                raise BallotError(line, f'{proposal!r} has only one "needs:" line')
+            needs[proposal] = need
+        elif label in ("quorum", "chair"):
+            if label in settings:
+                raise BallotError(line, f'a file has only one "{label}:" line')
+            settings[label] = line, value
+        else:
+            raise BallotError(line, 'expected "member:", "quorum:", "chair:" or "needs:"')
+
+    if not members:
+        raise BallotError(last_line_of(text), 'expected "member: NAME"')
+
+    # These depend on the members, who may be listed after them.
+    quorum = chair = None
+    for label, (line, value) in settings.items():
+        if label == "quorum":
+            quorum = _number_up_to(len(members), value)
+            if quorum is None:
+                raise BallotError(line, f"the quorum must be from 1 to {len(members)}")
+        else:
+            chair = members.get(_member_key(line, value))
+            if chair is None:
+                raise BallotError(line, f"{value!r} isn't a member")
+    return Rules(list(members.values()), quorum, chair, needs)
+
+
+def _member_key(line, name):
+    key = name_key(name)
+    if not is_voters_name(name, key):
+        raise BallotError(line, f"{name!r} isn't a voter's name")
+    return key
+
+
+def _parse_need(line, text):
+    match = re.fullmatch(r"(\S+)\s+([0-9]+)/([0-9]+)", text)
+    if not match:
+        raise BallotError(line, 'expected a proposal and a fraction, as in "needs: amend 2/3"')
+    proposal, *terms = match.groups()
+    if proposal == KEEP_DISCUSSING:
+        raise BallotError(line, f"{proposal!r} isn't one of the proposals")
+
+    numerator, denominator = (_number_up_to(MAX_DENOMINATOR, term) for term in terms)
+    if numerator is None or denominator is None:
+        raise BallotError(line, f"a fraction's numbers must be from 1 to {MAX_DENOMINATOR}")
+    if not numerator <= denominator < 2 * numerator:
+        raise BallotError(line, "the fraction must be above 1/2, and at most 1")
+    return proposal, Need(line, numerator, denominator)
+
+
+def _number_up_to(most, text):
+    """Returns None unless the text is a whole number from 1 to `most`."""
+    digits = text.lstrip("0")
+    # The length comes first, since int() raises an error for thousands of digits.
+    if re.fullmatch("[0-9]+", digits) and len(digits) <= len(str(most)) and int(digits) <= most:
+        return int(digits)
+    return None
