@@ -68,6 +68,13 @@ def parse(text):
     return Rules(list(members.values()), quorum, chair, needs)
 
 
+def check_needs(rules, options):
+    """Raises BallotError, with a line of the rules, if they name a proposal that isn't an option."""
+    for proposal, need in rules.needs.items():
+        if proposal not in options:
+            raise BallotError(need.line, f"{proposal!r} isn't one of the proposals")
+
+
 def _member_key(line, name):
     key = name_key(name)
     if not is_voters_name(name, key):

@@ -41,8 +41,12 @@ class BallotError(Exception):
         self.message = message
 
 
-def parse(text):
-    """Returns the Vote in the text, or raises BallotError for its first mistake."""
+def parse(text, members=None):
+    """Returns the Vote in the text, or raises BallotError for its first mistake.
+
+    If there's a list of members, only they may vote, and each voter is spelt as in that list.
+    """
+    spellings = {name_key(member): member for member in members or []}
     entries, last_line = read_entries(text), last_line_of(text)
     _, title = _heading(entries, "vote", "TITLE", last_line)
     options = _parse_options(*_heading(entries, "options", "NAME, NAME", last_line))
@@ -56,8 +60,10 @@ def parse(text):
             raise BallotError(line, f"{voter!r} isn't a voter's name")
         if key in voters:
             raise BallotError(line, f"{voter!r} has already voted")
+        if members is not None and key not in spellings:
+            raise BallotError(line, f"{voter!r} isn't a member")
         voters.add(key)
-        ballots.append(Ballot(voter, _parse_ranking(line, ranking, known)))
+        ballots.append(Ballot(spellings.get(key, voter), _parse_ranking(line, ranking, known)))
     return Vote(title, options, ballots)
 
 

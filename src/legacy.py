@@ -1,7 +1,10 @@
 """The Python side of legacy.stet, which only converts to and from the old module's types."""
 
+from contextlib import contextmanager
+
+import council_rules
 import council_vote
-from stet import Ballot, Grid, Mistake, OldResult, Vote
+from stet import Ballot, Fraction, Grid, Meeting, MeetingMistake, Mistake, OldResult, Rules, Vote
 
 
 def parse(text: str) -> Vote:
@@ -9,9 +12,33 @@ def parse(text: str) -> Vote:
         vote = council_vote.parse(text)
     except council_vote.BallotError as error:
         raise Mistake(error.line, error.message) from error
-    return Vote(vote.title, vote.options, [Ballot(*ballot) for ballot in vote.ballots])
+    return _converted(vote)
+
+
+def parse_meeting(rules_text: str, vote_text: str) -> Meeting:
+    with _failing_as(MeetingMistake.in_rules):
+        rules = council_rules.parse(rules_text)
+    with _failing_as(MeetingMistake.in_vote):
+        vote = council_vote.parse(vote_text, rules.members)
+    with _failing_as(MeetingMistake.in_rules):
+        council_rules.check_needs(rules, vote.options)
+
+    needs = {name: Fraction(need.numerator, need.denominator) for name, need in rules.needs.items()}
+    return Meeting(Rules(rules.members, rules.quorum, rules.chair, needs), _converted(vote))
 
 
 def tally(vote: Vote) -> OldResult:
     result = council_vote.tally(vote.options, [ballot.ranking for ballot in vote.ballots])
     return OldResult(vote.options.index(result.winner), Grid(result.counts))
+
+
+def _converted(vote):
+    return Vote(vote.title, vote.options, [Ballot(*ballot) for ballot in vote.ballots])
+
+
+@contextmanager
+def _failing_as(case):
+    try:
+        yield
+    except council_vote.BallotError as error:
+        raise case(Mistake(error.line, error.message)) from error

@@ -1,5 +1,6 @@
 import sim
 import tasks
+import ./meeting { Fraction, Rules }
 import ./samples { Sheets, saved_text, vote_from }
 import ./vote { Ballot }
 
@@ -57,4 +58,49 @@ test "the old counts follow the marks on each ballot that ranks both options" (s
       )
     }
   }
+}
+
+test "a meeting comes back with its chair and its voters spelt as members" {
+  rules = "chair: ANN\nmember: Ann\nmember: Bo Li\nquorum: 1\nneeds: a 4/6"
+  expect Legacy.parse_meeting(rules, "vote: Test\noptions: a\nbo  li: a") == Meeting {
+    rules: Rules {
+      members: ["Ann", "Bo Li"],
+      quorum: 1,
+      chair: "Ann",
+      needs: Map.of_pairs([(Text("a"), Fraction { numerator: 4, denominator: 6 })]),
+    },
+    vote: Vote {
+      title: "Test",
+      options: ["a", "discuss"],
+      ballots: [Ballot { voter: "Bo Li", ranking: [["a"]] }],
+    },
+  }
+}
+
+fn mistake_in(rules: Str, ballots: Str) -> Text? {
+  _ = Legacy.parse_meeting("member: ann\n{rules}", "vote: Test\noptions: a\n{ballots}") catch e {
+    return match e {
+      :in_rules(mistake) => "rules:{mistake.line}: {mistake.message}"
+      :in_vote(mistake) => "vote:{mistake.line}: {mistake.message}"
+    }
+  }
+
+  none
+}
+
+test mistake_in {
+  "needs: a 1/1", "ann: a" => none
+  "needs: b 2/3", "ann: a" => "rules:2: 'b' isn't one of the proposals"
+  "needs: A 2/3", "ann: a" => "rules:2: 'A' isn't one of the proposals"
+  "", "ann: a\nanne: a"    => "vote:4: 'anne' isn't a member"
+  "", "ann: a\nANN: a"     => "vote:4: 'ANN' has already voted"
+  "", "bo: a\nann: b"      => "vote:3: 'bo' isn't a member"
+  "", "ann: b\nbo: a"      => "vote:3: 'b' isn't one of the options"
+  "chair: bo", "bo: a"     => "rules:2: 'bo' isn't a member"
+  "needs: b 2/3", "bo: a"  => "vote:3: 'bo' isn't a member"
+}
+
+test "any rules are parsed, or else refused" (text: Text) {
+  label = each("", "member: ", "quorum: ", "chair: ", "needs: ", "needs: a 2/")
+  if mistake_in("{label}{text}", "ann: a") is some(mistake) { expect mistake.starts_with("rules:") }
 }

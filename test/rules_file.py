@@ -4,7 +4,7 @@
 import sys
 import unittest
 from fractions import Fraction
-from itertools import permutations
+from itertools import permutations, product
 from pathlib import Path
 
 sys.dont_write_bytecode = True
@@ -129,6 +129,16 @@ class Names(unittest.TestCase):
         for names in permutations(self.NAMES, 2):
             mistake = mistake_in("".join(f"member: {name}\n" for name in names))
             self.assertEqual(mistake is None, self.can_all_vote(names), names)
+
+    def test_a_ballot_is_a_members_just_when_the_member_could_not_vote_as_well(self):
+        allowed = [name for name in self.NAMES if self.can_all_vote([name])]
+        for member, voter in product(allowed, repeat=2):
+            text = f"{HEADING}{voter}: a"
+            if self.can_all_vote([member, voter]):
+                mistake = mistake_in(text, lambda text: council_vote.parse(text, [member]))
+                self.assertEqual(mistake, f"line 3: {voter!r} isn't a member")
+            else:
+                self.assertEqual(council_vote.parse(text, [member]).ballots, [(member, [["a"]])])
 
 
 unittest.main()

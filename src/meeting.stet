@@ -1,0 +1,35 @@
+// A vote, together with the rules that the council decides it under.
+import ./vote { Vote }
+
+pub data Fraction { numerator: Size, denominator: Size }
+  where numerator <= denominator, denominator < 2 * numerator, denominator <= 1000
+
+pub data Rules {
+  members: List<Text>,
+  quorum: Size?,
+  chair: Text?,
+  needs: Map<Text, Fraction>,  // For the proposals that need more than to beat "discuss"
+} where not members.is_empty(), are_distinct(members), is_quorum_possible(quorum, members.size)
+
+// Voters and the chair are spelt as in the list of members, so names can be compared exactly.
+pub data Meeting { rules: Rules, vote: Vote } where is_by_members(vote, rules.members)
+
+// This takes linear time, since a council can be of any size.
+fn are_distinct(names: [Text]) -> Bool { Set.of(names).size == names.size }
+
+fn is_quorum_possible(quorum: Size?, members: Size) -> Bool {
+  if quorum is some(least) { 1 <= least <= members } else { true }
+}
+
+// Each ballot is from a different member.
+fn is_by_members(vote: Vote, members: [Text]) -> Bool {
+  voters = vote.ballots.map(ballot => ballot.voter)
+  are_distinct(voters) and Set.of(members).has_all(Set.of(voters))
+}
+
+pub fn Rules.ballots_needed(self) -> Size { @quorum else (@members.size / 2 + 1) }
+
+pub fn Meeting.absent(self) -> List<Text> {
+  voters = Set.of(@vote.ballots.map(ballot => ballot.voter))
+  @rules.members.filter(member => not voters.has(member))
+}
