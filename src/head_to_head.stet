@@ -31,7 +31,7 @@ pub fn count(vote: Vote) -> Grid {
 }
 
 // All the unranked options share one more tier, below the last.
-fn place(ballot: Ballot, option: Text) -> Size {
+pub fn place(ballot: Ballot, option: Text) -> Size {
   ballot.ranking.find_where(tier => tier.has(option)) else ballot.ranking.size
 }
 

@@ -27,6 +27,10 @@ fn is_by_members(vote: Vote, members: [Text]) -> Bool {
   are_distinct(voters) and Set.of(members).has_all(Set.of(voters))
 }
 
+pub fn Fraction.is_met_by(self, in_favor: Size, against: Size) -> Bool {
+  in_favor * @denominator >= (in_favor + against) * @numerator
+}
+
 pub fn Rules.ballots_needed(self) -> Size { @quorum else (@members.size / 2 + 1) }
 
 pub fn Meeting.absent(self) -> List<Text> {

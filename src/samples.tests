@@ -1,6 +1,8 @@
 // Votes for the other tests to share.
 import random
 import ./grid { Grid }
+import ./legacy { Legacy }
+import ./meeting { Meeting }
 import ./vote { Ballot, Vote }
 
 // Makes a vote from groups of equal ballots, such as `(3, "a > b = c")`.
@@ -24,6 +26,12 @@ pub fn saved_text(vote: Vote) -> Text {
   }
 
   text
+}
+
+// Puts a vote before the members v1, v2 and so on, with these other lines of a rules file.
+pub fn meeting_for(vote: Vote, members: Size, rules: Str) -> Meeting {
+  roll = List.filled_by(members, i => "member: v{i + 1}\n").join("")
+  Legacy.parse_meeting(roll + rules, saved_text(vote)) catch _ { panic("a sample has no mistakes") }
 }
 
 // A generated ballot gives each of five options a mark, where lower is better, or leaves it out.

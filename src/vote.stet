@@ -20,3 +20,7 @@ pub fn Vote.names(self, positions: [Size]) -> List<Text> {
 
   positions.map(position => @options[position])
 }
+
+pub fn Vote.discuss_position(self) -> Size {
+  @options.find(keep_discussing) else panic("it's an option in every vote")
+}
