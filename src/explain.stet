@@ -18,16 +18,31 @@ pub fn tally_report(vote: Vote, tally: Tally) -> List<Text> {
       result[1] == "Winner: {vote.options[tally.winners[0]]}"
     }
 
+  announcement(vote, tally)
+    + ["", "Ballots that put the row above the column:"]
+    + indented(table(vote, tally.counts))
+    + comparisons(vote.options, tally)
+}
+
+// The heading, and the line that names the winner or the tie.
+pub fn announcement(vote: Vote, tally: Tally) -> List<Text> {
+  proved require schulze.is_tally_of(vote, tally)
+
   proof schulze.ties_have_several_winners(tally)
   label = if tally.winners.size == 1 { "Winner" } else { "Result" }
-  var lines: List<Text> = [heading(vote), "{label}: {outcome(vote, tally.winners)}", ""]
-  lines += ["Ballots that put the row above the column:"] + indented(table(vote, tally.counts))
+  [heading(vote), "{label}: {outcome(vote, tally.winners)}"]
+}
 
+// A paragraph for each option but the first winner, with a blank line before it.
+pub fn comparisons(options: [Text], tally: Tally) -> List<Text> {
+  proved require schulze.is_right(tally)
+
+  var lines = List<Text>()
   first_winner = tally.winners[0]
-  for option in 0..vote.options.size {
+  for option in 0..options.size {
     if option == first_winner { continue }
     stronger = tally.winners.first_where(winner => outranks(tally.strengths, winner, option))
-    lines += [""] + comparison(vote, tally, stronger else first_winner, option)
+    lines += [""] + comparison(options, tally, stronger else first_winner, option)
   }
 
   lines
@@ -66,30 +81,32 @@ pub fn table(vote: Vote, counts: Grid) -> List<Text> {
 }
 
 // Shows the strongest chain from a winner to another option, and the strongest one back.
-pub fn comparison(vote: Vote, tally: Tally, winner: Size, other: Size) -> List<Text> {
+pub fn comparison(options: [Text], tally: Tally, winner: Size, other: Size) -> List<Text> {
   proved require schulze.is_right(tally)
   require not outranks(tally.strengths, other, winner)
 
   verb = if outranks(tally.strengths, winner, other) { "outranks" } else { "is level with" }
-  ["{vote.options[winner]} {verb} {vote.options[other]}:"]
-    + indented([chain_line(vote, tally, winner, other), chain_line(vote, tally, other, winner)])
+  ["{options[winner]} {verb} {options[other]}:"] + indented([
+    chain_line(options, tally, winner, other),
+    chain_line(options, tally, other, winner),
+  ])
 }
 
-fn chain_line(vote: Vote, tally: Tally, from: Size, to: Size) -> Text {
+fn chain_line(options: [Text], tally: Tally, from: Size, to: Size) -> Text {
   proved require schulze.is_right(tally)
 
   chain = chains.strongest(tally.counts, tally.strengths, from, to)
-    else return "no chain leads from {vote.options[from]} to {vote.options[to]}"
+    else return "no chain leads from {options[from]} to {options[to]}"
 
-  "strength {tally.strengths.at(from, to)}: {victories(vote, tally.counts, chain)}"
+  "strength {tally.strengths.at(from, to)}: {victories(options, tally.counts, chain)}"
 }
 
 // Spells out a chain, as in "a beats b 5-2, b beats c 4-3".
-pub fn victories(vote: Vote, counts: Grid, chain: [Int]) -> Text {
+pub fn victories(options: [Text], counts: Grid, chain: [Int]) -> Text {
   var links = List<Text>()
   for i in 1..chain.size {
     (a, b) = (chain[i - 1], chain[i])
-    links.push("{vote.options[a]} beats {vote.options[b]} {counts.at(a, b)}-{counts.at(b, a)}")
+    links.push("{options[a]} beats {options[b]} {counts.at(a, b)}-{counts.at(b, a)}")
   }
 
   links.join(", ")

@@ -16,7 +16,7 @@ pub fn describe(vote: Vote, recount: Recount) -> List<Text> {
   lines += causes + head_to_heads(vote, recount)
   for winner in recount.tally.winners {
     if winner == recount.past.winner { continue }
-    lines += explain.comparison(vote, recount.tally, winner, recount.past.winner)
+    lines += explain.comparison(vote.options, recount.tally, winner, recount.past.winner)
   }
 
   lines
@@ -48,7 +48,7 @@ fn circle_reason(vote: Vote, recount: Recount) -> Text {
     panic("a winner has a chain to each option that beats it")
   }
 
-  explain.victories(vote, tally.counts, chain + [contest.winner])
+  explain.victories(vote.options, tally.counts, chain + [contest.winner])
 }
 
 fn listing_reason(vote: Vote, recount: Recount) -> Text {
