@@ -2,9 +2,11 @@
 import cli
 import io
 import printf
+import ./decision_report
 import ./explain { indented }
 import ./generate { Council }
 import ./legacy { Legacy, Mistake }
+import ./meeting { Meeting }
 import ./recount { Recount }
 import ./recount_report
 import ./schulze
@@ -13,9 +15,10 @@ import ./vote { Vote }
 
 // Tallies a council's ranked ballots by the Schulze method.
 type Command =
-  | tally(file: cli.File)  // find the winners of a saved vote
-  | recount(files: Files)  // compare saved votes' old and new results
-  | simulate(Simulation)   // do the same for generated votes
+  | tally(file: cli.File)                    // find the winners of a saved vote
+  | recount(files: Files)                    // compare saved votes' old and new results
+  | simulate(Simulation)                     // do the same for generated votes
+  | decide(rules: cli.File, vote: cli.File)  // decide a saved vote under the council's rules
 
 type Files = List<cli.File> where it.size > 0
 
@@ -32,13 +35,33 @@ Simulation is cli.Cli
 
 fn shown_name(file: cli.File) -> Text { printf.replace_control_chars(file.text()) }
 
+fn report_mistake(file: cli.File, mistake: Mistake) {
+  io.print_error("council: {shown_name(file)}:{mistake.line}: {mistake.message}")
+}
+
+// Returns none if the file can't be read, after saying why.
+fn read_text(file: cli.File) -> Text? {
+  io.read_text(file.path()) catch e {
+    io.print_error("council: {e.unquoted()}")
+    return none
+  }
+}
+
 // Returns none if the file can't be used, after saying why.
 fn read_vote(file: cli.File) -> Vote? {
-  Legacy.parse(io.read_text(file.path())) catch e {
-    io.print_error(match e {
-      io.Error(error) => "council: {error.unquoted()}"
-      Mistake(mistake) => "council: {shown_name(file)}:{mistake.line}: {mistake.message}"
-    })
+  Legacy.parse(try read_text(file)) catch mistake {
+    report_mistake(file, mistake)
+    return none
+  }
+}
+
+// Returns none if either file can't be used, after saying why.
+fn read_meeting(rules: cli.File, vote: cli.File) -> Meeting? {
+  Legacy.parse_meeting(try read_text(rules), try read_text(vote)) catch e {
+    match e {
+      :in_rules(mistake) => report_mistake(rules, mistake)
+      :in_vote(mistake) => report_mistake(vote, mistake)
+    }
 
     return none
   }
@@ -51,6 +74,12 @@ fn print(lines: [Text]) {
 fn tally(file: cli.File) -> u8 {
   vote = read_vote(file) else return 1
   print(explain.tally_report(vote, schulze.tally(vote)))
+  0
+}
+
+fn decide(rules: cli.File, vote: cli.File) -> u8 {
+  meeting = read_meeting(rules, vote) else return 1
+  print(decision_report.describe(meeting))
   0
 }
 
@@ -100,5 +129,6 @@ fn main() -> u8 {
     :tally(file) => tally(file)
     :recount(files) => recount_saved(files)
     :simulate(simulation) => recount_generated(simulation)
+    :decide(rules, vote) => decide(rules, vote)
   }
 }

@@ -179,3 +179,247 @@ test "a file's name and contents can't control the terminal" with scenarios {
     expect run.stderr.contains("isn't one of the options") and not run.stderr.contains("\u{1b}")
   })
 }
+
+fn run_decide(rules: Str, vote: Str) -> CommandResult {
+  write_file("council.rules", rules)
+  write_file("x.vote", vote)
+  run_command("decide council.rules x.vote")
+}
+
+test "the chair breaks a tie, after the tally's winner misses its majority" with scenarios {
+  rules = """
+    member: ann
+    member: bo
+    member: cy
+    member: dee
+    member: eli
+    member: fay
+    member: gus
+    chair: ann
+    needs: relicense 2/3
+    """
+  vote = """
+    vote: Which license?
+    options: relicense, mit, bsd, discuss
+    ann: relicense > bsd > mit > discuss
+    bo: relicense > mit > bsd > discuss
+    cy: relicense > mit > bsd > discuss
+    dee: bsd > mit > relicense = discuss
+    eli: discuss
+    fay: discuss
+    """
+  expected = """
+    Which license? (6 ballots)
+    Winner: relicense
+    Voted: 6 of 7, quorum 4
+    Absent: gus
+    relicense against discuss: 3-2, needs 2/3, fails
+    mit against discuss: 4-2, passes
+    bsd against discuss: 4-2, passes
+    Tied: mit and bsd
+    Casting vote: ann prefers bsd
+    Decision: adopt bsd
+
+    mit is level with bsd:
+      no chain leads from mit to bsd
+      no chain leads from bsd to mit
+
+    """
+  with_tool(() => {
+    expect run_decide(rules, vote) == CommandResult { stdout: expected }
+  })
+}
+
+test "nothing is decided without a quorum" with scenarios {
+  rules = "member: ann\nmember: bo\nmember: cy\nmember: dee\n"
+  vote = """
+    vote: Move the list?
+    options: move
+    cy: move
+    ann:
+    """
+  expected = """
+    Move the list? (2 ballots)
+    Winner: move
+    Voted: 2 of 4, quorum 3
+    Absent: bo and dee
+    Decision: none, for lack of a quorum
+
+    """
+  with_tool(() => {
+    expect run_decide(rules, vote) == CommandResult { stdout: expected }
+  })
+}
+
+test "members are matched as voters are, and a fraction can be met exactly" with scenarios {
+  rules = """
+    # Amending needs two thirds.
+    needs: amend 2/3
+    quorum: 4
+
+    member: Ann
+    member: Bo Li
+    member: cy
+    member: dee
+    member: eli
+    """
+  vote = """
+    vote: Amend the charter?
+    options: amend, discuss
+    ann: amend
+    bo  li: amend > discuss
+    CY: discuss
+    dee:
+    """
+  expected = """
+    Amend the charter? (4 ballots)
+    Winner: amend
+    Voted: 4 of 5, quorum 4
+    Absent: eli
+    amend against discuss: 2-1, needs 2/3, passes
+    Decision: adopt amend
+
+    """
+  with_tool(() => {
+    expect run_decide(rules, vote) == CommandResult { stdout: expected }
+  })
+}
+
+test "a draw with discuss fails, and the chair can't save it" with scenarios {
+  rules = "chair: ann\nmember: ann\nmember: bo\nmember: cy\nmember: dee\n"
+  vote = """
+    vote: Drop the old port?
+    options: drop, discuss
+    ann: drop
+    bo: drop
+    cy: discuss
+    dee: discuss
+    """
+  expected = """
+    Drop the old port? (4 ballots)
+    Result: a tie between drop and discuss
+    Voted: 4 of 4, quorum 3
+    drop against discuss: 2-2, fails
+    Decision: keep discussing
+
+    """
+  with_tool(() => {
+    expect run_decide(rules, vote) == CommandResult { stdout: expected }
+  })
+}
+
+test "a tie that the chair only narrows stands" with scenarios {
+  rules = "member: ann\nmember: bo\nmember: cy\nchair: CY\n"
+  vote = """
+    vote: Which logo?
+    options: owl, fox, elk
+    ann: owl = fox = elk
+    bo: elk
+    cy: fox = owl
+    """
+  expected = """
+    Which logo? (3 ballots)
+    Result: a tie between owl, fox and elk
+    Voted: 3 of 3, quorum 2
+    owl against discuss: 2-0, passes
+    fox against discuss: 2-0, passes
+    elk against discuss: 2-0, passes
+    Tied: owl, fox and elk
+    Casting vote: cy prefers owl and fox
+    Decision: none, a tie between owl and fox
+
+    owl is level with fox:
+      no chain leads from owl to fox
+      no chain leads from fox to owl
+
+    owl is level with elk:
+      no chain leads from owl to elk
+      no chain leads from elk to owl
+
+    """
+  with_tool(() => {
+    expect run_decide(rules, vote) == CommandResult { stdout: expected }
+  })
+}
+
+test "only chains through passing proposals count" with scenarios {
+  rules = """
+    member: ann
+    member: bo
+    member: cy
+    member: dee
+    member: eli
+    member: fay
+    member: gus
+    needs: c 3/4
+    chair: ann
+    """
+  vote = """
+    vote: Which forge?
+    options: a, b, c, discuss
+    ann: a > c > b > discuss
+    bo: a > c > b > discuss
+    cy: a > c > b > discuss
+    dee: b > a > discuss > c
+    eli: b > a > discuss > c
+    fay: c > b > a > discuss
+    gus: c > b > a > discuss
+    """
+  expected = """
+    Which forge? (7 ballots)
+    Winner: a
+    Voted: 7 of 7, quorum 4
+    a against discuss: 7-0, passes
+    b against discuss: 7-0, passes
+    c against discuss: 5-2, needs 3/4, fails
+    Decision: adopt b
+
+    b outranks a:
+      strength 4: b beats a 4-3
+      no chain leads from a to b
+
+    """
+  with_tool(() => {
+    expect run_decide(rules, vote) == CommandResult { stdout: expected }
+  })
+}
+
+test "a misspelt name can't vote" with scenarios {
+  rules = "member: ann\nmember: bo\nmember: cy\n"
+  vote = "vote: Move the list?\noptions: move\nann: move\nbo: discuss\nanne: move\n"
+  with_tool(() => {
+    expect run_decide(rules, vote)
+      == CommandResult { exit_code: 1, stderr: "council: x.vote:5: 'anne' isn't a member\n" }
+  })
+}
+
+test "a misspelt proposal can't escape its majority" with scenarios {
+  rules = "member: ann\nmember: bo\nneeds: ammend 2/3\nquorum: 2\n"
+  vote = "vote: Amend the charter?\noptions: amend\nann: amend\nbo: amend\n"
+  stderr = "council: council.rules:3: 'ammend' isn't one of the proposals\n"
+  with_tool(() => {
+    expect run_decide(rules, vote) == CommandResult { exit_code: 1, stderr }
+  })
+}
+
+test "decide names a file that it can't read" with scenarios {
+  with_tool(() => {
+    write_file("rules", "member: ann")
+    expect run_command(each("decide gone lunch", "decide rules gone"))
+      == CommandResult { exit_code: 1, stderr: "council: gone: no such file or folder\n" }
+  })
+}
+
+test "decide takes just two files" with scenarios {
+  with_tool(() => {
+    expect run_command(each("decide", "decide lunch", "decide lunch lunch lunch")).exit_code == 2
+  })
+}
+
+test "a member's name can't control the terminal" with scenarios {
+  rules = "member: a\u{1b}nn\nmember: b\u{1b}o\nchair: ann\nmember: cy"
+  with_tool(() => {
+    report = run_decide(rules, "vote: Test\noptions: a, b\nann: a\ncy: b").stdout
+    expect report.contains("Absent: b\u{fffd}o\n") and report.contains(": a\u{fffd}nn prefers a\n")
+  })
+}

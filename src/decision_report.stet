@@ -1,0 +1,73 @@
+// Puts a decision into words: who voted, which proposals passed, and how one was picked.
+import printf
+import ./decision { Decision }
+import ./explain { listed }
+import ./grid { Grid }
+import ./meeting { Meeting }
+import ./schulze
+import ./vote { keep_discussing }
+
+pub fn describe(meeting: Meeting) -> List<Text> {
+  tally = schulze.tally(meeting.vote)
+  opening = explain.announcement(meeting.vote, tally) + attendance(meeting)
+  decided = decision.decide(meeting, tally.counts)
+    else return opening + ["Decision: none, for lack of a quorum"]
+
+  var lines = opening + contests(meeting, tally.counts, decided) + tie_break(meeting, decided)
+  lines.push(verdict(decided.chosen))
+  if decided.passing.size > 1 {
+    lines += explain.comparisons(decided.passing, decided.runoff)
+  }
+
+  lines
+}
+
+fn attendance(meeting: Meeting) -> List<Text> {
+  voted = "{meeting.vote.ballots.size} of {meeting.rules.members.size}"
+  var lines: List<Text> = ["Voted: {voted}, quorum {meeting.rules.ballots_needed()}"]
+  absent = meeting.absent()
+  if not absent.is_empty() {
+    lines.push("Absent: {printf.replace_control_chars(listed(absent))}")
+  }
+
+  lines
+}
+
+// How each proposal fared against keeping on discussing.
+fn contests(meeting: Meeting, counts: Grid, decided: Decision) -> List<Text> {
+  discuss = meeting.vote.discuss_position()
+  var lines = List<Text>()
+  for option, name in meeting.vote.options {
+    if option == discuss { continue }
+    var facts: List<Text> = ["{counts.at(option, discuss)}-{counts.at(discuss, option)}"]
+    if meeting.rules.needs.get(name) is some(needs) {
+      facts.push("needs {needs.numerator}/{needs.denominator}")
+    }
+
+    facts.push(if decided.passing.has(name) { "passes" } else { "fails" })
+    lines.push("{name} against {keep_discussing}: {facts.join(", ")}")
+  }
+
+  lines
+}
+
+fn tie_break(meeting: Meeting, decided: Decision) -> List<Text> {
+  var lines = List<Text>()
+  if decided.leaders.size > 1 { lines.push("Tied: {listed(decided.leaders)}") }
+  if decided.chosen.size < decided.leaders.size {
+    chair = meeting.rules.chair else panic("only a chair narrows a tie")
+    lines.push(
+      "Casting vote: {printf.replace_control_chars(chair)} prefers {listed(decided.chosen)}"
+    )
+  }
+
+  lines
+}
+
+fn verdict(chosen: [Text]) -> Text {
+  match chosen {
+    [] => "Decision: keep discussing"
+    [proposal] => "Decision: adopt {proposal}"
+    else => "Decision: none, a tie between {listed(chosen)}"
+  }
+}
