@@ -1,7 +1,7 @@
 // These tests run the real main and the real Python module, on a simulated machine.
 import server/scenarios { CommandResult, run_command, write_file }
 import ./model
-import ./samples { assorted_votes, saved_text }
+import ./samples { assorted_meetings, assorted_votes, rules_text, saved_text }
 
 const lunch = "vote: Lunch\noptions: soup\nann: soup\n"
 
@@ -421,5 +421,14 @@ test "a member's name can't control the terminal" with scenarios {
   with_tool(() => {
     report = run_decide(rules, "vote: Test\noptions: a, b\nann: a\ncy: b").stdout
     expect report.contains("Absent: b\u{fffd}o\n") and report.contains(": a\u{fffd}nn prefers a\n")
+  })
+}
+
+test "decide prints what the model does, from the files to the last line" with scenarios {
+  with_tool(() => {
+    for meeting in assorted_meetings(4, 60) {
+      expect run_decide(rules_text(meeting.rules), saved_text(meeting.vote))
+        == CommandResult { stdout: model.printed(model.decision_report(meeting)) }
+    }
   })
 }

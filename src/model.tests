@@ -1,6 +1,7 @@
 // A slow, plain version of the reports, worked out from the ballots alone. It shares no code with
 // the program or the old module, so that a slip in either shows up as a difference.
 import unicode
+import ./meeting { Meeting }
 import ./samples { saved_text }
 import ./vote { Ballot, Vote }
 
@@ -111,13 +112,61 @@ pub fn tally_report(vote: Vote) -> List<Text> {
   }
 
   var lines: List<Text> = [heading(vote), verdict, "", "Ballots that put the row above the column:"]
-  lines += poll.table()
-  for option in vote.options.filter(option => option != winners[0]) {
-    winner = winners.first_where(winner => poll.outranks(winner, option)) else winners[0]
-    lines += [""] + poll.comparison(winner, option)
+  lines + poll.table() + poll.paragraphs()
+}
+
+fn Poll.paragraphs(self) -> List<Text> {
+  winners = @winners()
+  var lines = List<Text>()
+  for option in @options.filter(option => option != winners[0]) {
+    winner = winners.first_where(winner => @outranks(winner, option)) else winners[0]
+    lines += [""] + @comparison(winner, option)
   }
 
   lines
+}
+
+pub fn decision_report(meeting: Meeting) -> List<Text> {
+  (rules, vote) = (meeting.rules, meeting.vote)
+  var above_half = 0
+  while 2 * above_half <= rules.members.size { above_half += 1 }
+  quorum = rules.quorum else above_half
+  absent = rules.members.filter(member => vote.ballots.all(ballot => ballot.voter != member))
+  present = rules.members.size - absent.size
+
+  var lines = copy tally_report(vote)[..2]
+  lines.push("Voted: {present} of {rules.members.size}, quorum {quorum}")
+  if not absent.is_empty() { lines.push("Absent: {in_words(absent)}") }
+  if present < quorum { return lines + ["Decision: none, for lack of a quorum"] }
+
+  poll = poll_of(vote, counts_unranked: true)
+  var passing = List<Text>()
+  for name in vote.options.filter(name => name != "discuss") {
+    (yes, no) = (poll.support(name, "discuss"), poll.support("discuss", name))
+    var line = "{name} against discuss: {yes}-{no}", passes = yes > no
+    if rules.needs.get(name) is some(needs) {
+      line += ", needs {needs.numerator}/{needs.denominator}"
+      if yes < ((yes + no) * needs.numerator).ceil_div(needs.denominator) { passes = false }
+    }
+
+    lines.push(line + if passes { ", passes" } else { ", fails" })
+    if passes { passing.push(name) }
+  }
+
+  if passing.is_empty() { return lines + ["Decision: keep discussing"] }
+  runoff = Poll { ..poll, options: passing }
+  var left = runoff.winners()
+  if left.size > 1 { lines.push("Tied: {in_words(left)}") }
+  for ballot in vote.ballots.filter(ballot => rules.chair == ballot.voter) {
+    tiers = ballot.ranking.map(tier => left.filter(name => tier.has(name)))
+    if tiers.first_where(tier => not tier.is_empty()) is some(best) and best != left {
+      lines.push("Casting vote: {ballot.voter} prefers {in_words(best)}")
+      left = best
+    }
+  }
+
+  verdict = if left.size == 1 { "adopt {left[0]}" } else { "none, a tie between {in_words(left)}" }
+  lines + ["Decision: {verdict}"] + runoff.paragraphs()
 }
 
 fn Poll.contests_won(self, option: Text) -> Int { @options.count(rival => @beats(option, rival)) }

@@ -2,7 +2,7 @@
 import random
 import ./grid { Grid }
 import ./legacy { Legacy }
-import ./meeting { Meeting }
+import ./meeting { Fraction, Meeting, Rules }
 import ./vote { Ballot, Vote }
 
 // Makes a vote from groups of equal ballots, such as `(3, "a > b = c")`.
@@ -77,6 +77,41 @@ pub fn assorted_votes(seed: Int, count: Size) -> List<Vote> {
 
     Vote { title: "Vote {number + 1}", options, ballots }
   })
+}
+
+// The assorted votes, each under rules of its own. Up to three members are absent.
+pub fn assorted_meetings(seed: Int, count: Size) -> List<Meeting> {
+  var rng = random.new(seed), meetings = List<Meeting>()
+  for vote in assorted_votes(seed, count) {
+    var members = List.filled_by(max(vote.ballots.size + rng.below(4), 1), i => "v{i + 1}")
+    rng.shuffle(edit members)
+    quorum = if rng.chance(0.5) { Size.of(1 + rng.below(members.size)) } else { none }
+    chair: Text? = if rng.chance(0.8) { members[rng.below(members.size)] } else { none }
+
+    var needs = Map<Text, Fraction>()
+    for name in vote.options {
+      if name == "discuss" or rng.chance(0.7) { continue }
+      numerator = 1 + rng.below(6)
+      needs[name] = Fraction { numerator, denominator: numerator + rng.below(numerator) }
+    }
+
+    meetings.push(Meeting { rules: Rules { members, quorum, chair, needs }, vote })
+  }
+
+  meetings
+}
+
+// Writes rules as they could be in a file.
+pub fn rules_text(rules: Rules) -> Text {
+  var text = ""
+  if rules.chair is some(chair) { text.add("chair: {chair.upper_ascii()}\n") }
+  for name, needs in rules.needs {
+    text.add("needs: {name} {needs.numerator}/{needs.denominator}\n")
+  }
+
+  for member in rules.members { text.add("member: {member}\n") }
+  if rules.quorum is some(quorum) { text.add("quorum: {quorum}\n") }
+  text
 }
 
 // The well-known example with 45 voters, with "discuss" in place of e.
