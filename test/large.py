@@ -41,6 +41,33 @@ def many_ballots():
     assert "    strength 50001: b beats a 50001-50000" in report
 
 
+def decide(members, rules):
+    Path("large.rules").write_text("".join(f"member: v{i}\n" for i in range(members)) + rules)
+    return council("decide", "large.rules", "large.vote")
+
+
+def many_members():
+    """One ballot in 100,000 makes the quorum, and one decides whether a fraction is met."""
+    for against, verdict in [(100, "adopt a"), (101, "keep discussing")]:
+        save(["a"], [["a"]] * (100_000 - against) + [["discuss"]] * against)
+        report = decide(199_999, "needs: a 999/1000")
+        assert report[2] == "Voted: 100000 of 199999, quorum 100000"
+        assert report[-1] == f"Decision: {verdict}"
+    assert decide(200_000, "")[-1] == "Decision: none, for lack of a quorum"
+
+
+def many_tied_proposals():
+    """Every rotation of 300 proposals is a tie, which the chair breaks."""
+    options = [f"o{i}" for i in range(300)]
+    save(options, [options[i:] + options[:i] for i in range(300)])
+    report = decide(300, "chair: v123\n" + "".join(f"needs: {name} 1/1\n" for name in options))
+    assert report[303:306] == [
+        f"Tied: {', '.join(options[:-1])} and o299",
+        "Casting vote: v123 prefers o123",
+        "Decision: adopt o123",
+    ]
+
+
 def many_votes():
     """Some of the changes have each cause, and every one of them is explained."""
     report = council("simulate", "--votes", "10000")
@@ -52,4 +79,6 @@ def many_votes():
 
 one_long_circle()
 many_ballots()
+many_members()
+many_tied_proposals()
 many_votes()
