@@ -1,8 +1,9 @@
 // Works out what the council decided, under its rules.
 import ./grid { Grid }
-import ./head_to_head { beats, place }
-import ./meeting { Meeting }
+import ./head_to_head { are_counts_among, are_counts_of, place, prefers, support }
+import ./meeting { Meeting, is_quorate }
 import ./schulze { Tally }
+import ./vote { keep_discussing }
 
 // Each list is part of the one before it, in listing order.
 pub data Decision {
@@ -12,12 +13,42 @@ pub data Decision {
   chosen: List<Text>,   // None to keep discussing, one to adopt, or several in a tie that stands
 }
 
+pub spec fn passes(meeting: Meeting, name: Text) -> Bool {
+  in_favor = support(meeting.vote, name, keep_discussing)
+  against = support(meeting.vote, keep_discussing, name)
+  needs = meeting.rules.needs.get(name) else return in_favor > against
+  in_favor > against and in_favor * needs.denominator >= (in_favor + against) * needs.numerator
+}
+
+pub spec fn chair_prefers(meeting: Meeting, a: Text, b: Text) -> Bool {
+  any ballot in meeting.vote.ballots {
+    meeting.rules.chair == ballot.voter and prefers(ballot, a, b)
+  }
+}
+
+pub spec fn chairs_favorites(meeting: Meeting, tied: [Text]) -> [Text] {
+  tied.filter(name => not tied.any(rival => chair_prefers(meeting, rival, name)))
+}
+
+pub spec fn is_decision_of(meeting: Meeting, decision: Decision) -> Bool {
+  is_quorate(meeting)
+    and decision.passing == meeting.vote.options.filter(name => passes(meeting, name))
+    and are_counts_among(meeting.vote, decision.passing, decision.runoff.counts)
+    and schulze.is_right(decision.runoff)
+    and decision.leaders == decision.runoff.winners.map(winner => decision.passing[winner])
+    and decision.chosen == chairs_favorites(meeting, decision.leaders)
+}
+
 // Returns none if there's no quorum.
 pub fn decide(meeting: Meeting, counts: Grid) -> Decision? {
-  if meeting.vote.ballots.size < meeting.rules.ballots_needed() { return none }
+  proved require are_counts_of(meeting.vote, counts)
+  claim (result is not none) == is_quorate(meeting)
+  claim if result is some(decision) { is_decision_of(meeting, decision) }
 
-  positions = passing_positions(meeting, counts)
-  passing = meeting.vote.names(positions)
+  if not meeting.has_quorum() { return none }
+
+  passing = meeting.vote.options.filter(name => has_majority(meeting, counts, name))
+  positions = passing.map(name => meeting.vote.position(name))
   runoff = schulze.tally_counts(
     Grid.filled_by(positions.size, (a, b) => counts.at(positions[a], positions[b]))
   )
@@ -25,27 +56,39 @@ pub fn decide(meeting: Meeting, counts: Grid) -> Decision? {
   Decision { passing, runoff, leaders, chosen: casting_vote(meeting, leaders) }
 }
 
-fn passing_positions(meeting: Meeting, counts: Grid) -> List<Size> {
-  discuss = meeting.vote.discuss_position()
-  var positions = List<Size>()
-  for option, name in meeting.vote.options {
-    if not beats(counts, option, discuss) { continue }
-    (in_favor, against) = (counts.at(option, discuss), counts.at(discuss, option))
-    if meeting.rules.needs.get(name) is some(needs) and not needs.is_met_by(in_favor, against) {
-      continue
-    }
+fn has_majority(meeting: Meeting, counts: Grid, name: Text) -> Bool {
+  proved require are_counts_of(meeting.vote, counts)
+  claim result == passes(meeting, name)
 
-    positions.push(option)
-  }
-
-  positions
+  (option, discuss) = (meeting.vote.position(name), meeting.vote.position(keep_discussing))
+  (in_favor, against) = (counts.at(option, discuss), counts.at(discuss, option))
+  if in_favor <= against { return false }
+  needs = meeting.rules.needs.get(name) else return true
+  needs.is_met_by(in_favor, against)
 }
 
 // Keeps those that the chair's ballot ranks highest, or all if there's no such ballot.
 fn casting_vote(meeting: Meeting, tied: [Text]) -> List<Text> {
+  claim result == chairs_favorites(meeting, tied)
+  claim result.is_empty() == tied.is_empty()
+
   ballot =
     meeting.vote.ballots.first_where(ballot => ballot.voter == meeting.rules.chair) else return tied
 
+  prove every other in meeting.vote.ballots {
+    if meeting.rules.chair == other.voter { identical(other, ballot) }
+  }
+
+  prove every a in tied {
+    every b in tied {
+      chair_prefers(meeting, a, b) == (place(ballot, a) < place(ballot, b))
+    }
+  }
+
   highest = tied.map(name => place(ballot, name)).min()
+  prove every name in tied {
+    (place(ballot, name) == highest) == not tied.any(rival => chair_prefers(meeting, rival, name))
+  }
+
   tied.filter(name => place(ballot, name) == highest)
 }

@@ -35,7 +35,7 @@ fn attendance(meeting: Meeting) -> List<Text> {
 
 // How each proposal fared against keeping on discussing.
 fn contests(meeting: Meeting, counts: Grid, decided: Decision) -> List<Text> {
-  discuss = meeting.vote.discuss_position()
+  discuss = meeting.vote.position(keep_discussing)
   var lines = List<Text>()
   for option, name in meeting.vote.options {
     if option == discuss { continue }

@@ -15,10 +15,12 @@ pub spec fn support(vote: Vote, a: Text, b: Text) -> Int {
 }
 
 pub spec fn are_counts_of(vote: Vote, counts: Grid) -> Bool {
-  counts.size() == vote.options.size and every a in 0..counts.size() {
-    every b in 0..counts.size() {
-      counts.at(a, b) == support(vote, vote.options[a], vote.options[b])
-    }
+  are_counts_among(vote, vote.options, counts)
+}
+
+pub spec fn are_counts_among(vote: Vote, options: [Text], counts: Grid) -> Bool {
+  counts.size() == options.size and every a in 0..counts.size() {
+    every b in 0..counts.size() { counts.at(a, b) == support(vote, options[a], options[b]) }
   }
 }
 
@@ -27,6 +29,13 @@ pub fn count(vote: Vote) -> Grid {
   claim are_counts_of(vote, result)
 
   places = vote.options.map(option => vote.ballots.map(ballot => place(ballot, option)))
+  prove every a in 0..places.size {
+    every b in 0..places.size {
+      range_list(0, vote.ballots.size).count(i => places[a][i] < places[b][i])
+        == support(vote, vote.options[a], vote.options[b])
+    }
+  }
+
   Grid.filled_by(vote.options.size, (a, b) => times_ahead(places[a], places[b]))
 }
 

@@ -15,7 +15,11 @@ pub data Rules {
 pub data Meeting { rules: Rules, vote: Vote } where is_by_members(vote, rules.members)
 
 // This takes linear time, since a council can be of any size.
-fn are_distinct(names: [Text]) -> Bool { Set.of(names).size == names.size }
+fn are_distinct(names: [Text]) -> Bool {
+  claim result == names.all_distinct(name => name)
+
+  Set.of(names).size == names.size
+}
 
 fn is_quorum_possible(quorum: Size?, members: Size) -> Bool {
   if quorum is some(least) { 1 <= least <= members } else { true }
@@ -23,12 +27,50 @@ fn is_quorum_possible(quorum: Size?, members: Size) -> Bool {
 
 // Each ballot is from a different member.
 fn is_by_members(vote: Vote, members: [Text]) -> Bool {
+  claim if result { vote.ballots.all_distinct(ballot => ballot.voter) }
+  claim if result {
+    every ballot in vote.ballots { members.has(ballot.voter) }
+  }
+
   voters = vote.ballots.map(ballot => ballot.voter)
   are_distinct(voters) and Set.of(members).has_all(Set.of(voters))
 }
 
 pub fn Fraction.is_met_by(self, in_favor: Size, against: Size) -> Bool {
   in_favor * @denominator >= (in_favor + against) * @numerator
+}
+
+pub spec fn has_voted(vote: Vote, member: Text) -> Bool {
+  vote.ballots.any(ballot => ballot.voter == member)
+}
+
+pub spec fn turnout(meeting: Meeting) -> Int {
+  meeting.rules.members.count(member => has_voted(meeting.vote, member))
+}
+
+pub spec fn is_quorate(meeting: Meeting) -> Bool {
+  if meeting.rules.quorum is some(least) {
+    turnout(meeting) >= least
+  } else {
+    2 * turnout(meeting) > meeting.rules.members.size
+  }
+}
+
+pub fn Meeting.has_quorum(self) -> Bool {
+  claim result == is_quorate(self)
+
+  proof each_ballot_is_one_member(self)
+  @vote.ballots.size >= @rules.ballots_needed()
+}
+
+proof fn each_ballot_is_one_member(meeting: Meeting) {
+  claim turnout(meeting) == meeting.vote.ballots.size
+
+  present = meeting.rules.members.filter(member => has_voted(meeting.vote, member))
+  filter_is(meeting.rules.members, member => has_voted(meeting.vote, member))
+  prove present.all_distinct(member => member)
+  pigeonhole(meeting.vote.ballots, ballot => ballot.voter, present)
+  pigeonhole(present, member => member, meeting.vote.ballots.map(ballot => ballot.voter))
 }
 
 pub fn Rules.ballots_needed(self) -> Size { @quorum else (@members.size / 2 + 1) }

@@ -21,6 +21,8 @@ pub fn Vote.names(self, positions: [Size]) -> List<Text> {
   positions.map(position => @options[position])
 }
 
-pub fn Vote.discuss_position(self) -> Size {
-  @options.find(keep_discussing) else panic("it's an option in every vote")
+pub fn Vote.position(self, name: Text) -> Size {
+  claim result < @options.size and @options[result] == name
+
+  @options.find(name) else panic("it's one of the options")
 }
