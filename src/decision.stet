@@ -1,9 +1,11 @@
 // Works out what the council decided, under its rules.
 import ./grid { Grid }
 import ./head_to_head { are_counts_among, are_counts_of, place, prefers, support }
-import ./meeting { Meeting, is_quorate }
+import ./meeting { Meeting, is_quorate, turnout }
 import ./schulze { Tally }
-import ./vote { keep_discussing }
+import ./vote { Ballot, keep_discussing }
+
+part proofs/decision
 
 // Each list is part of the one before it, in listing order.
 pub data Decision {
@@ -70,25 +72,69 @@ fn has_majority(meeting: Meeting, counts: Grid, name: Text) -> Bool {
 // Keeps those that the chair's ballot ranks highest, or all if there's no such ballot.
 fn casting_vote(meeting: Meeting, tied: [Text]) -> List<Text> {
   claim result == chairs_favorites(meeting, tied)
-  claim result.is_empty() == tied.is_empty()
 
   ballot =
     meeting.vote.ballots.first_where(ballot => ballot.voter == meeting.rules.chair) else return tied
 
-  prove every other in meeting.vote.ballots {
-    if meeting.rules.chair == other.voter { identical(other, ballot) }
-  }
-
-  prove every a in tied {
-    every b in tied {
-      chair_prefers(meeting, a, b) == (place(ballot, a) < place(ballot, b))
-    }
-  }
-
+  proof chair_goes_by_places(meeting, ballot, tied)
   highest = tied.map(name => place(ballot, name)).min()
   prove every name in tied {
     (place(ballot, name) == highest) == not tied.any(rival => chair_prefers(meeting, rival, name))
   }
 
   tied.filter(name => place(ballot, name) == highest)
+}
+
+pub proof fn nothing_is_chosen_without_quorum_and_majority(
+  meeting: Meeting,
+  decision: Decision,
+  name: Text,
+) {
+  require is_decision_of(meeting, decision), decision.chosen.has(name)
+
+  spec in_favor = support(meeting.vote, name, keep_discussing)
+  spec against = support(meeting.vote, keep_discussing, name)
+  claim turnout(meeting) >= meeting.rules.ballots_needed() and turnout(meeting) > 0
+  claim meeting.vote.options.has(name) and name != keep_discussing and in_favor > against
+  claim if meeting.rules.needs.get(name) is some(needs) {
+    in_favor * (needs.denominator - needs.numerator) >= against * needs.numerator
+  }
+
+  prove decision.passing.has(name)
+  prove passes(meeting, name)
+}
+
+pub proof fn beating_every_other_that_passes_is_adopted(
+  meeting: Meeting,
+  decision: Decision,
+  name: Text,
+) {
+  require is_decision_of(meeting, decision), meeting.vote.options.has(name), passes(meeting, name)
+  require every other in meeting.vote.options {
+    if other != name and passes(meeting, other) {
+      support(meeting.vote, name, other) > support(meeting.vote, other, name)
+    }
+  }
+
+  claim decision.chosen.size == 1 and decision.chosen[0] == name
+
+  prove decision.passing.has(name)
+  prove decision.passing.all_distinct(other => other)
+
+  if decision.passing.find(name) is some(option) {
+    schulze.champion_wins_alone(decision.runoff, option)
+  }
+}
+
+// The chair can't bring in a loser, overrule a sole winner or veto them all.
+pub proof fn the_chair_only_chooses_among_the_tied(meeting: Meeting, decision: Decision) {
+  require is_decision_of(meeting, decision)
+  claim every name in decision.chosen { decision.leaders.has(name) }
+
+  claim if not schulze.is_tie(decision.runoff.counts) { decision.chosen == decision.leaders }
+  claim decision.chosen.is_empty() == decision.passing.is_empty()
+
+  schulze.ties_have_several_winners(decision.runoff)
+  if decision.passing.size > 0 { schulze.losers_are_outranked_by_a_winner(decision.runoff, 0) }
+  chair_has_a_favorite(meeting, decision.leaders)
 }
