@@ -138,3 +138,46 @@ pub proof fn the_chair_only_chooses_among_the_tied(meeting: Meeting, decision: D
   if decision.passing.size > 0 { schulze.losers_are_outranked_by_a_winner(decision.runoff, 0) }
   chair_has_a_favorite(meeting, decision.leaders)
 }
+
+// `needs` is a Map, so it's equal whatever the order of its lines.
+pub spec fn is_reordering(meeting: Meeting, shuffled: Meeting) -> Bool {
+  is_permutation(meeting.vote.options, shuffled.vote.options)
+    and is_permutation(meeting.vote.ballots, shuffled.vote.ballots)
+    and is_permutation(meeting.rules.members, shuffled.rules.members)
+    and meeting.rules.quorum == shuffled.rules.quorum
+    and meeting.rules.chair == shuffled.rules.chair
+    and meeting.rules.needs == shuffled.rules.needs
+}
+
+pub proof fn order_never_changes_the_quorum(meeting: Meeting, shuffled: Meeting) {
+  require is_reordering(meeting, shuffled)
+  claim is_quorate(meeting) == is_quorate(shuffled)
+
+  prove meeting.has_quorum() == shuffled.has_quorum()
+}
+
+pub proof fn order_never_changes_the_choice(
+  meeting: Meeting,
+  decision: Decision,
+  shuffled: Meeting,
+  other: Decision,
+  name: Text,
+) {
+  require is_reordering(meeting, shuffled)
+  require is_decision_of(meeting, decision), is_decision_of(shuffled, other)
+  claim decision.chosen.has(name) == other.chosen.has(name)
+
+  // Each meeting is a reordering of the other, so the same lemma gives both directions.
+  choice_survives_reordering(meeting, decision, shuffled, other, name)
+  choice_survives_reordering(shuffled, other, meeting, decision, name)
+}
+
+// So a sole choice can't turn into a tie of one name with itself.
+pub proof fn nothing_is_chosen_twice(meeting: Meeting, decision: Decision) {
+  require is_decision_of(meeting, decision)
+  claim decision.chosen.all_distinct(name => name)
+
+  prove decision.passing.all_distinct(name => name)
+  prove decision.runoff.winners.all_distinct(winner => winner)
+  prove decision.leaders.all_distinct(name => name)
+}

@@ -1,7 +1,7 @@
 // Picks the winners by the Schulze method.
 import ./chains { are_strengths_of, has_chain }
 import ./grid { Grid }
-import ./head_to_head { are_counts_of, support }
+import ./head_to_head { are_counts_among, are_counts_of, support }
 import ./vote { Vote }
 
 part proofs/schulze, proofs/symmetry
@@ -93,9 +93,11 @@ pub proof fn somebody_wins(vote: Vote, outcome: Tally) {
 }
 
 pub spec fn elects(vote: Vote, outcome: Tally, name: Text) -> Bool {
-  any option in 0..vote.options.size {
-    vote.options[option] == name and outcome.winners.has(option)
-  }
+  elects_among(vote.options, outcome, name)
+}
+
+pub spec fn elects_among(options: [Text], outcome: Tally, name: Text) -> Bool {
+  any option in 0..options.size { options[option] == name and outcome.winners.has(option) }
 }
 
 pub proof fn order_never_matters(
@@ -111,8 +113,8 @@ pub proof fn order_never_matters(
   claim elects(vote, outcome, name) == elects(shuffled, other, name)
 
   // Each vote is a shuffle of the other, so the same lemma gives both directions.
-  winner_survives_shuffling(vote, outcome, shuffled, other, name)
-  winner_survives_shuffling(shuffled, other, vote, outcome, name)
+  winner_survives_shuffling(vote, vote.options, outcome, shuffled, shuffled.options, other, name)
+  winner_survives_shuffling(shuffled, shuffled.options, other, vote, vote.options, outcome, name)
 }
 
 // If the counts can't tell two options apart, nothing else breaks their tie.

@@ -24,3 +24,52 @@ proof fn chair_has_a_favorite(meeting: Meeting, tied: List<Text>) {
     prove chairs_favorites(meeting, tied).has(best)
   }
 }
+
+proof fn leaders_survive_reordering(
+  meeting: Meeting,
+  decision: Decision,
+  shuffled: Meeting,
+  other: Decision,
+) {
+  require is_reordering(meeting, shuffled)
+  require is_decision_of(meeting, decision), is_decision_of(shuffled, other)
+  claim every name in decision.leaders { other.leaders.has(name) }
+
+  prove every name in shuffled.vote.options { passes(meeting, name) == passes(shuffled, name) }
+
+  filter_same(shuffled.vote.options, name => passes(meeting, name), name => passes(shuffled, name))
+  permutation_filter(meeting.vote.options, shuffled.vote.options, name => passes(meeting, name))
+  prove is_permutation(decision.passing, other.passing)
+  prove decision.passing.all_distinct(name => name)
+  prove every name in decision.leaders { other.leaders.has(name) } by {
+    prove schulze.elects_among(decision.passing, decision.runoff, name)
+    schulze.winner_survives_shuffling(
+      meeting.vote, decision.passing, decision.runoff, shuffled.vote, other.passing, other.runoff,
+      name,
+    )
+  }
+}
+
+proof fn choice_survives_reordering(
+  meeting: Meeting,
+  decision: Decision,
+  shuffled: Meeting,
+  other: Decision,
+  name: Text,
+) {
+  require is_reordering(meeting, shuffled)
+  require is_decision_of(meeting, decision), is_decision_of(shuffled, other)
+  claim if decision.chosen.has(name) { other.chosen.has(name) }
+
+  if not decision.chosen.has(name) { return }
+  leaders_survive_reordering(meeting, decision, shuffled, other)
+  leaders_survive_reordering(shuffled, other, meeting, decision)
+  prove decision.leaders.has(name)
+  prove other.leaders.has(name)
+  prove every rival in decision.leaders { not chair_prefers(meeting, rival, name) }
+  prove every rival in other.leaders { not chair_prefers(shuffled, rival, name) } by {
+    prove decision.leaders.has(rival)
+    prove not chair_prefers(meeting, rival, name)
+    permutation_has_same_items(meeting.vote.ballots, shuffled.vote.ballots)
+  }
+}

@@ -57,44 +57,53 @@ proof fn winner_survives_renumbering(
   }
 }
 
-// Where each of the vote's options is listed in the shuffled vote.
-spec fn positions_in(shuffled: Vote, vote: Vote) -> List<Int> {
-  vote.options.map(name => shuffled.options.find(name) else 0)
+// Where each of the options is listed in the shuffled list.
+spec fn positions_in(shuffled: [Text], options: [Text]) -> List<Int> {
+  options.map(name => shuffled.find(name) else 0)
 }
 
-proof fn shuffling_renumbers(vote: Vote, counts: Grid, shuffled: Vote, other: Grid) {
-  require are_counts_of(vote, counts), are_counts_of(shuffled, other)
-  require is_permutation(vote.options, shuffled.options)
-  require is_permutation(vote.ballots, shuffled.ballots)
-  claim is_renumbering(counts, other, positions_in(shuffled, vote))
-  claim every i in 0..vote.options.size {
-    shuffled.options[positions_in(shuffled, vote)[i]] == vote.options[i]
-  }
+proof fn shuffling_renumbers(
+  vote: Vote,
+  options: [Text],
+  counts: Grid,
+  shuffled: Vote,
+  reordered: [Text],
+  other: Grid,
+) {
+  require are_counts_among(vote, options, counts), are_counts_among(shuffled, reordered, other)
+  require is_permutation(options, reordered), is_permutation(vote.ballots, shuffled.ballots)
+  claim is_renumbering(counts, other, positions_in(reordered, options))
+  claim every i in 0..options.size { reordered[positions_in(reordered, options)[i]] == options[i] }
 
-  permutation_has_same_items(vote.options, shuffled.options)
+  permutation_has_same_items(options, reordered)
 
   // This is why the ballots' order doesn't matter.
-  prove every a in vote.options {
-    every b in vote.options { support(vote, a, b) == support(shuffled, a, b) }
+  prove every a in options {
+    every b in options { support(vote, a, b) == support(shuffled, a, b) }
   }
 }
 
-proof fn winner_survives_shuffling(
+// This holds for a tally of any of a vote's options.
+pub proof fn winner_survives_shuffling(
   vote: Vote,
+  options: [Text],
   outcome: Tally,
   shuffled: Vote,
+  reordered: [Text],
   other: Tally,
   name: Text,
 ) {
-  require is_tally_of(vote, outcome), is_tally_of(shuffled, other)
-  require is_permutation(vote.options, shuffled.options)
+  require are_counts_among(vote, options, outcome.counts), is_right(outcome)
+  require are_counts_among(shuffled, reordered, other.counts), is_right(other)
+  require options.all_distinct(option => option), is_permutation(options, reordered)
   require is_permutation(vote.ballots, shuffled.ballots)
-  claim if elects(vote, outcome, name) { elects(shuffled, other, name) }
+  claim if elects_among(options, outcome, name) { elects_among(reordered, other, name) }
 
-  moved = positions_in(shuffled, vote)
-  back = positions_in(vote, shuffled)
-  shuffling_renumbers(vote, outcome.counts, shuffled, other.counts)
-  shuffling_renumbers(shuffled, other.counts, vote, outcome.counts)
+  moved = positions_in(reordered, options)
+  back = positions_in(options, reordered)
+  permutation_distinct(options, reordered, option => option)
+  shuffling_renumbers(vote, options, outcome.counts, shuffled, reordered, other.counts)
+  shuffling_renumbers(shuffled, reordered, other.counts, vote, options, outcome.counts)
   prove every i in 0..back.size { moved[back[i]] == i }
   prove every option in 0..moved.size {
     if outcome.winners.has(option) { other.winners.has(moved[option]) }
