@@ -1,13 +1,21 @@
 // Puts a decision into words: who voted, which proposals passed, and how one was picked.
 import printf
-import ./decision { Decision }
+import ./decision { Decision, is_decision_of }
 import ./explain { listed }
 import ./grid { Grid }
-import ./meeting { Meeting }
+import ./meeting { Meeting, is_quorate }
 import ./schulze
 import ./vote { keep_discussing }
 
 pub fn describe(meeting: Meeting) -> List<Text> {
+  claim if is_quorate(meeting) {
+    any decided: Decision {
+      is_decision_of(meeting, decided) and result.has(verdict(decided.chosen))
+    }
+  } else {
+    result.last() == "Decision: none, for lack of a quorum"
+  }
+
   tally = schulze.tally(meeting.vote)
   opening = explain.announcement(meeting.vote, tally) + attendance(meeting)
   decided = decision.decide(meeting, tally.counts)
@@ -65,6 +73,10 @@ fn tie_break(meeting: Meeting, decided: Decision) -> List<Text> {
 }
 
 fn verdict(chosen: [Text]) -> Text {
+  claim if chosen.size == 0 { result == "Decision: keep discussing" }
+  claim if chosen.size == 1 { result == "Decision: adopt {chosen[0]}" }
+  claim if chosen.size > 1 { result.starts_with("Decision: none, a tie between ") }
+
   match chosen {
     [] => "Decision: keep discussing"
     [proposal] => "Decision: adopt {proposal}"
