@@ -1,7 +1,8 @@
 # Council
 Tallies a council's ranked ballots by the Schulze method. It also recounts votes that the council's
 older Python module decided, and shows which results depended on unranked options, circular
-preferences or listing order.
+preferences or listing order. And it decides a vote under the council's rules for a quorum,
+majorities and ties.
 
 Building needs Python 3.11 or later, and a C compiler. Keep the folder main.foreign beside the program.
 
@@ -10,6 +11,7 @@ Building needs Python 3.11 or later, and a C compiler. Keep the folder main.fore
     tmp/main recount votes/*.vote                # old results against new ones, with the reasons
     tmp/main simulate --seed 7 --voters 5        # the same for ten generated votes
     tmp/main simulate --votes 10000 --proposals 3 --summary
+    tmp/main decide votes/council.rules votes/forge.vote
 
 It exits with 1 if a file can't be read or has a mistake, with 2 for a wrong command line, and with
 101 if its output can't be written.
@@ -50,6 +52,38 @@ over* an option if another one wins more contests.
 | listing order | Several options shared the old tally's lead, so the first one listed won |
 | drawn contests | On the new counts, the old method passes over an unbeaten winner, or lets a loser share its lead |
 
+## Deciding a vote
+`decide RULES VOTE` takes a rules file, which has these lines in any order, and comments as in a vote.
+
+| Line | How many | Meaning |
+|-|-|-|
+| `member: Bo Li` | One for each member | Anyone else's ballot is a mistake |
+| `quorum: 4` | Optional | How many have to vote. Without it, more than half of the members |
+| `chair: ann` | Optional | The member whose ballot narrows a tie |
+| `needs: relicense 2/3` | At most one for each proposal of this vote | A fraction above 1/2 and at most 1, in whole numbers up to 1000 |
+
+1. Without a quorum, nothing is decided. Every ballot counts toward it, even a blank one.
+2. A proposal *passes* if it beats `discuss` head to head. With `needs`, its side must also be at
+   least that fraction of the two sides together. A ballot that has them equal is on neither side.
+3. If none passes, the council keeps discussing. Otherwise the Schulze method picks among those that
+   pass, by chains through those alone.
+4. Of a tie, those that the chair's ballot ranks highest are kept, or all if there's no such ballot.
+   If one is left, it's adopted. Otherwise the tie stands.
+
+The report's first two lines are `tally`'s, so its winner may not be what's adopted. If several
+proposals pass, their chains follow. Every decision exits with 0.
+
+    Which license? (6 ballots)
+    Winner: relicense
+    Voted: 6 of 7, quorum 4
+    Absent: gus
+    relicense against discuss: 3-2, needs 2/3, fails
+    mit against discuss: 4-2, passes
+    bsd against discuss: 4-2, passes
+    Tied: mit and bsd
+    Casting vote: ann prefers bsd
+    Decision: adopt bsd
+
 ## How sure it is
 **Proved,** for any vote once it's parsed, and any tally that finishes:
 - The new head-to-head counts follow the ballots, with unranked options equal and last.
@@ -73,15 +107,27 @@ over* an option if another one wins more contests.
 - Adding a recount to the summary counts it once: as changed or unchanged, as a tie if it is one, and
   in the row of each of its causes.
 
+**Proved,** for any rules and vote once they're parsed, and any decision that finishes:
+- The decision is exactly the one that the four steps above give.
+- No proposal is adopted without a quorum of members and the majority that it needs against `discuss`.
+- With a quorum, a passing proposal that beats every other passing one is adopted.
+- The chair only chooses among tied proposals, and can't change a sole winner or reject them all.
+- Reordering the ballots, the options, the members or the `needs` never changes whether there's a
+  quorum, or what's adopted or left tied. That a file's lines parse alike in any order is only tested.
+- The report has a `Decision` line that says which kind of decision it is, and names an adopted
+  proposal. The names in a tie, and the rest of the report, are only tested.
+
 **Checked on every call:** a parsed vote has `discuss` and no option twice, the old module's counts
 have a row for each option, its winner is the first leader by those counts, and the search for a
-chain finds one where there is one.
+chain finds one where there is one. In `decide`, nobody is a member twice, each ballot carries a
+different member's name, and the quorum and the fractions are in range.
 
 **Only tested:**
 - The Python module in legacy/, which parses every vote and gives the old results. No proof says
   that a parsed vote matches its file, or that nobody votes twice.
+- The parser of the rules, also in legacy/, and its matching of voters and the chair to members.
 - Putting the results into sentences, tables and printed totals, and the commands that tie it all
   together. Their whole output is compared with that of a plain model, src/model.tests, on about
-  2,000 votes with up to six options.
+  2,000 votes with up to six options, and 3,000 more for `decide`.
 - That a chain that's shown is the shortest of the strongest.
 - The generated votes.

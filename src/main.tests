@@ -432,3 +432,11 @@ test "decide prints what the model does, from the files to the last line" with s
     }
   })
 }
+
+test "the sample rules hold back the winner of the sample vote" with scenarios {
+  with_tool(() => {
+    for (name, contents) in saved_votes { write_file(name, contents) }
+    report = run_command("decide council.rules forge.vote").stdout.lines()
+    expect report[1] == "Winner: forgejo" and report.has("Decision: adopt gitlab")
+  })
+}
