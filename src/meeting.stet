@@ -67,8 +67,6 @@ proof fn each_ballot_is_one_member(meeting: Meeting) {
   claim turnout(meeting) == meeting.vote.ballots.size
 
   present = meeting.rules.members.filter(member => has_voted(meeting.vote, member))
-  filter_is(meeting.rules.members, member => has_voted(meeting.vote, member))
-  prove present.all_distinct(member => member)
   pigeonhole(meeting.vote.ballots, ballot => ballot.voter, present)
   pigeonhole(present, member => member, meeting.vote.ballots.map(ballot => ballot.voter))
 }

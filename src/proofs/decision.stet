@@ -8,10 +8,6 @@ proof fn chair_goes_by_places(meeting: Meeting, ballot: Ballot, tied: List<Text>
       chair_prefers(meeting, a, b) == (place(ballot, a) < place(ballot, b))
     }
   }
-
-  prove every other in meeting.vote.ballots {
-    if meeting.rules.chair == other.voter { identical(other, ballot) }
-  }
 }
 
 proof fn chair_has_a_favorite(meeting: Meeting, tied: List<Text>) {
@@ -65,11 +61,6 @@ proof fn choice_survives_reordering(
   leaders_survive_reordering(meeting, decision, shuffled, other)
   leaders_survive_reordering(shuffled, other, meeting, decision)
   prove decision.leaders.has(name)
-  prove other.leaders.has(name)
   prove every rival in decision.leaders { not chair_prefers(meeting, rival, name) }
-  prove every rival in other.leaders { not chair_prefers(shuffled, rival, name) } by {
-    prove decision.leaders.has(rival)
-    prove not chair_prefers(meeting, rival, name)
-    permutation_has_same_items(meeting.vote.ballots, shuffled.vote.ballots)
-  }
+  prove every rival in other.leaders { not chair_prefers(shuffled, rival, name) }
 }

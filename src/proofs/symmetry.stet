@@ -101,10 +101,8 @@ pub proof fn winner_survives_shuffling(
 
   moved = positions_in(reordered, options)
   back = positions_in(options, reordered)
-  permutation_distinct(options, reordered, option => option)
   shuffling_renumbers(vote, options, outcome.counts, shuffled, reordered, other.counts)
   shuffling_renumbers(shuffled, reordered, other.counts, vote, options, outcome.counts)
-  prove every i in 0..back.size { moved[back[i]] == i }
   prove every option in 0..moved.size {
     if outcome.winners.has(option) { other.winners.has(moved[option]) }
   } by {
