@@ -34,6 +34,15 @@ pub fn count(vote: Vote) -> Grid {
       range_list(0, vote.ballots.size).count(i => places[a][i] < places[b][i])
         == support(vote, vote.options[a], vote.options[b])
     }
+  } by {
+    places_give_support(
+      vote,
+      places[a],
+      places[b],
+      vote.options[a],
+      vote.options[b],
+      vote.ballots.size,
+    )
   }
 
   Grid.filled_by(vote.options.size, (a, b) => times_ahead(places[a], places[b]))
@@ -57,3 +66,26 @@ fn times_ahead(places: [Size], rival_places: [Size]) -> Size {
 }
 
 pub fn beats(counts: Grid, a: Int, b: Int) -> Bool { counts.at(a, b) > counts.at(b, a) }
+
+// Comparing two options' places counts the ballots that prefer the first, among those seen so far.
+proof fn places_give_support(
+  vote: Vote,
+  places: [Size],
+  rival_places: [Size],
+  a: Text,
+  b: Text,
+  seen: Int,
+) {
+  require 0 <= seen <= vote.ballots.size, seen <= places.size, seen <= rival_places.size
+  require every i in 0..seen {
+    (places[i] < rival_places[i]) == prefers(vote.ballots[i], a, b)
+  }
+
+  decreases seen
+  claim range_list(0, seen).count(i => places[i] < rival_places[i])
+    == vote.ballots[..seen].count(ballot => prefers(ballot, a, b))
+
+  if seen > 0 {
+    places_give_support(vote, places, rival_places, a, b, seen - 1)
+  }
+}
