@@ -69,7 +69,7 @@ def parse(text):
 
 
 def check_needs(rules, options):
-    """Raises BallotError, with a line of the rules, if they name a proposal that isn't an option."""
+    """Raises BallotError, with a line of the rules, if they name a proposal that isn't listed."""
     for proposal, need in rules.needs.items():
         if proposal not in options:
             raise BallotError(need.line, f"{proposal!r} isn't one of the proposals")

@@ -1,4 +1,4 @@
-"""The Python side of legacy.stet, which only converts to and from the old module's types."""
+"""The Python side of legacy.stet, which calls the modules in legacy/ and converts their types."""
 
 from contextlib import contextmanager
 

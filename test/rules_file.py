@@ -116,7 +116,8 @@ class Names(unittest.TestCase):
     NAMES = [
         *["ann", "ANN", "\uff41nn", "an\u200bn", "an\x1bn", "an n", "An \t N", "anne"],
         *["caf\u00e9", "CAFE\u0301", "cafe", "stra\u00dfe", "STRASSE", "a\uff1ab", "c#", "a, b"],
-        *["member", "chair", "discuss", "vote", "Options", "\u200b", "\u200b#bo", "\uff03bo", "#bo"],
+        *["member", "chair", "discuss", "vote", "Options"],
+        *["\u200b", "\u200b#bo", "\uff03bo", "#bo"],
     ]
 
     @staticmethod
