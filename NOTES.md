@@ -1,7 +1,10 @@
 # Notes
 
 ## Open questions
-None.
+- **Which ballot counts if a voter sent different ones on their last day?** The dates can't say, and
+  ballots aren't always filed in order. Going by the file's order would break rules 2 and 11, and any
+  other pick might count a replaced ballot. So for now the file is refused, until one of them is
+  commented out or the voter sends a later one. Would you like a time of day in the form?
 
 ## Rules that must always hold
 The rules about winners speak of the tally, and not of what `decide` adopts.
@@ -17,6 +20,8 @@ The rules about winners speak of the tally, and not of what `decide` adopts.
 9. With a quorum, a passing proposal that beats every other passing one is adopted.
 10. The chair only ever chooses among tied proposals.
 11. Reordering the ballots, the options or the rules never changes what's adopted or left tied.
+12. Each voter counts once, in the counts and toward the quorum, however many ballots they sent.
+13. A replaced ballot has no effect on any count, winner, casting vote or decision.
 
 ## Other rules
 - A victory's opponents don't weaken it: 5-4 is stronger than 4-0, and 4-2 is no stronger than 4-3.
@@ -29,8 +34,8 @@ The rules about winners speak of the tally, and not of what `decide` adopts.
   Other choices between chains, winners or contests go to the first in listing order.
 - A vote with no ballots, or only blank ones, is a tie between all its options.
 - One mistake refuses the whole file, so no ballot is dropped silently. Mistakes include an unknown
-  option, an option that's ranked twice, a voter who votes twice, and any line that runs on past a
-  line break other than LF or CR LF.
+  option, an option that's ranked twice, a second ballot from a voter unless both are dated, and any
+  line that runs on past a line break other than LF or CR LF.
 - `recount` goes on past a refused file, and says below its totals how many it left out.
 - An option's name is one word, without `>`, `=`, a comma or a character that can't be printed, and
   ballots must spell it exactly.
@@ -44,13 +49,25 @@ The rules about winners speak of the tally, and not of what `decide` adopts.
 - Generated voters choose independently and at random, so close votes are commoner than in a real
   council. Half rank everything, and the rest stop at a random place.
 
+### Sending a new ballot
+- A ballot may end with `(sent YYYY-MM-DD)`, after white space if it has a ranking. That's lower
+  case, one plain space and ASCII digits, for a real day in the years 0001 to 9999, even a future one.
+- A voter's last-sent ballot counts, wherever it's filed, and wholly replaces the rest, even if it's
+  blank. A mistake in a replaced ballot still refuses the file.
+- Ballots from a voter's last day must give the same counts, in both tallies. Then one counts, and the
+  rest are replaced. So `a = b` agrees with `b = a`, but `a` doesn't with `a > discuss`, since the old
+  tally tells them apart. Ballots from an earlier day may differ.
+- If they disagree, the mistake is on the first line that differs from an earlier one of that day.
+  It's only reported if no line of the vote has a mistake of its own.
+- The heading counts only the ballots that count, and adds the number replaced, if there are any.
+
 ### Deciding
 - A rules file has `member` lines, at least one and nobody twice. It may have one `quorum`, from 1 to
   the number of members, one `chair`, who is a member, and one `needs` for each proposal of the vote,
   above 1/2 and at most 1, in whole numbers up to 1000. Anything else is a mistake, as is a
   non-member's ballot.
-- The quorum is the least number above half of the members, unless the rules give one. Every ballot
-  counts toward it, even a blank one.
+- The quorum is the least number above half of the members, unless the rules give one. Each voter
+  counts once toward it, even with a blank ballot.
 - A proposal passes if it beats `discuss`, and its side is at least any fraction that it needs of the
   two sides together. If none passes, the council keeps discussing.
 - The Schulze method picks among those that pass, by chains through those alone. Of a tie, those that
