@@ -9,12 +9,13 @@ A saved vote looks like this:
     vote: Which build system?
     options: meson, cmake, bazel, discuss
     ann: meson > cmake = bazel > discuss
-    bo: discuss
+    bo: discuss (sent 2027-01-04)
 """
 
 import re
 import unicodedata
 from collections import namedtuple
+from datetime import date
 
 KEEP_DISCUSSING = "discuss"
 
@@ -52,12 +53,13 @@ def parse(text, members=None):
     options = _parse_options(*_heading(entries, "options", "NAME, NAME", last_line))
 
     ballots, voters, known = [], set(), set(options)
-    for line, voter, ranking in entries:
+    for line, voter, value in entries:
         key = name_key(voter)
         if key in _HEADINGS:
             raise BallotError(line, f'a file has only one "{key}:" line')
         if not is_voters_name(voter, key):
             raise BallotError(line, f"{voter!r} isn't a voter's name")
+        ranking, _ = _split_day(line, value)
         if key in voters:
             raise BallotError(line, f"{voter!r} has already voted")
         if members is not None and key not in spellings:
@@ -130,6 +132,24 @@ def _parse_options(line, text):
     if KEEP_DISCUSSING not in options:
         options.append(KEEP_DISCUSSING)
     return options
+
+
+def _split_day(line, text):
+    """Returns a ballot's ranking, as text, and the day on which it was sent, or None."""
+    ranking, opening, rest = text.rpartition("(sent ")
+    # An option's name may end in "(sent", but then a space can only lead to ">" or "=".
+    if not opening or ">" in rest or "=" in rest:
+        return text, None
+
+    if ranking and not ranking[-1].isspace():
+        raise BallotError(line, 'expected white space before "(sent"')
+    if not re.fullmatch(r"[0-9]{4}-[0-9]{2}-[0-9]{2}\)", rest):
+        raise BallotError(line, 'expected the line to end with "(sent YYYY-MM-DD)"')
+    day = rest.removesuffix(")")
+    try:
+        return ranking.rstrip(), date.fromisoformat(day)
+    except ValueError:
+        raise BallotError(line, f"{day!r} isn't a real day") from None
 
 
 def _parse_ranking(line, text, options):
