@@ -10,6 +10,7 @@ A saved vote looks like this:
     options: meson, cmake, bazel, discuss
     ann: meson > cmake = bazel > discuss
     bo: discuss (sent 2027-01-04)
+    bo: cmake (sent 2027-01-06)
 """
 
 import re
@@ -26,7 +27,8 @@ _SHAPELESS = re.compile(
     "[\u034f\u115f\u1160\u17b4\u17b5\u180b-\u180f\u3164\ufe00-\ufe0f\uffa0\U000e0100-\U000e01ef]"
 )
 
-Vote = namedtuple("Vote", "title options ballots")
+# `ballots` has the one that counts for each voter, and `replaced` is how many others there were.
+Vote = namedtuple("Vote", "title options ballots replaced", defaults=[0])
 
 # A ranking is a list of tiers, best first. Each tier lists options that are ranked equal.
 Ballot = namedtuple("Ballot", "voter ranking")
@@ -46,27 +48,71 @@ def parse(text, members=None):
     """Returns the Vote in the text, or raises BallotError for its first mistake.
 
     If there's a list of members, only they may vote, and each voter is spelt as in that list.
+    Ballots that disagree on a voter's last day are reported last, since a later one may follow.
     """
     spellings = {name_key(member): member for member in members or []}
     entries, last_line = read_entries(text), last_line_of(text)
     _, title = _heading(entries, "vote", "TITLE", last_line)
     options = _parse_options(*_heading(entries, "options", "NAME, NAME", last_line))
 
-    ballots, voters, known = [], set(), set(options)
+    box, known = _BallotBox(options), set(options)
     for line, voter, value in entries:
         key = name_key(voter)
         if key in _HEADINGS:
             raise BallotError(line, f'a file has only one "{key}:" line')
         if not is_voters_name(voter, key):
             raise BallotError(line, f"{voter!r} isn't a voter's name")
-        ranking, _ = _split_day(line, value)
-        if key in voters:
+        ranking, day = _split_day(line, value)
+        if not box.may_send(key, day):
             raise BallotError(line, f"{voter!r} has already voted")
         if members is not None and key not in spellings:
             raise BallotError(line, f"{voter!r} isn't a member")
-        voters.add(key)
-        ballots.append(Ballot(spellings.get(key, voter), _parse_ranking(line, ranking, known)))
-    return Vote(title, options, ballots)
+        ballot = Ballot(spellings.get(key, voter), _parse_ranking(line, ranking, known))
+        box.add(line, key, day, ballot)
+    return Vote(title, options, box.counted(), box.replaced)
+
+
+class _BallotBox:
+    """Keeps the last ballot that each voter sent, by their name's key, in any order of filing."""
+
+    def __init__(self, options):
+        self.replaced = 0
+        self._all_equal = [set(options)]
+        self._ballots = {}
+        self._last_days = {}  # For those whose ballots are dated
+        self._clashes = {}  # For those whose last day has ballots that disagree: the line and voter
+
+    def may_send(self, key, day):
+        """A ballot without a date must be its voter's only one."""
+        return key not in self._ballots or (day is not None and key in self._last_days)
+
+    def add(self, line, key, day, ballot):
+        if key in self._ballots:
+            self.replaced += 1
+            if day == self._last_days[key] and not self._agree(ballot, self._ballots[key]):
+                self._clashes.setdefault(key, (line, ballot.voter))
+            if day <= self._last_days[key]:
+                return
+            self._clashes.pop(key, None)
+
+        self._ballots[key] = ballot
+        if day is not None:
+            self._last_days[key] = day
+
+    def counted(self):
+        """Returns each voter's last ballot, or raises BallotError if one is in doubt."""
+        if self._clashes:
+            key = min(self._clashes, key=self._clashes.get)
+            (line, voter), day = self._clashes[key], self._last_days[key]
+            raise BallotError(
+                line, f"{voter!r} sent different ballots on {day}, and either could be the last"
+            )
+        return list(self._ballots.values())
+
+    def _agree(self, ballot, other):
+        """Whether they give the same counts in both tallies. A blank one has all options equal."""
+        tiers, others = ([set(tier) for tier in each.ranking] for each in (ballot, other))
+        return (tiers or self._all_equal) == (others or self._all_equal)
 
 
 def is_voters_name(name, key):

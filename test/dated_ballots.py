@@ -1,15 +1,16 @@
 #!/usr/bin/env python3
-"""Tests how a ballot's date is read."""
+"""Tests how a ballot's date is read, and which of a voter's ballots counts."""
 
 import sys
 import unittest
+from collections import namedtuple
 from itertools import permutations, product
 from pathlib import Path
 
 sys.dont_write_bytecode = True
 sys.path.insert(0, str(Path(__file__).resolve().parent.parent / "legacy"))
 
-from council_vote import Ballot, BallotError, parse
+from council_vote import Ballot, BallotError, parse, tally
 
 HEADING = "vote: Test\noptions: a, b\n"
 
@@ -82,6 +83,108 @@ class Dates(unittest.TestCase):
                 self.assertEqual(
                     outcome(f"ann: {text}{date}", heading=heading), [Ballot("ann", ranking)]
                 )
+
+
+def clash(line, voter="ann", day="2027-01-04"):
+    return f"line {line}: {voter!r} sent different ballots on {day}, and either could be the last"
+
+
+class Replacing(unittest.TestCase):
+    def test_the_last_one_sent_counts_however_they_are_filed(self):
+        days = ["0001-01-01", "2026-12-31", "2027-01-31", "2027-02-01", "2027-02-02", "9999-12-31"]
+        for order in permutations(days, 3):
+            lines = [f"ann: {'b' if day == max(order) else 'a > b'} (sent {day})" for day in order]
+            self.assertEqual(outcome(*lines), [Ballot("ann", [["b"]])])
+
+    def test_a_blank_ballot_replaces_a_ranking(self):
+        for lines in permutations(["ann: a (sent 2027-01-04)", "ann: (sent 2027-01-05)"]):
+            self.assertEqual(outcome(*lines), [Ballot("ann", [])])
+
+    def test_a_retyped_name_is_the_same_voter(self):
+        lines = ["Bo  L\u00ed: a (sent 2027-01-04)", "bo li\u0301\u200b: b (sent 2027-01-03)"]
+        self.assertEqual(outcome(*lines), [Ballot("Bo  L\u00ed", [["a"]])])
+
+    def test_each_mistake_is_refused_with_its_line(self):
+        a, b = "ann: a (sent 2027-01-04)", "ann: b (sent 2027-01-04)"
+        later = "ann: (sent 2027-01-05)"
+        bo = ["bo: a (sent 2027-01-01)", "BO: b (sent 2027-01-01)"]
+        for lines, expected in [
+            (["ann: a", a], "line 4: 'ann' has already voted"),
+            ([a, later, "ANN: a", "ann: a"], "line 5: 'ANN' has already voted"),
+            (["ann: a", "ann: c"], "line 4: 'ann' has already voted"),
+            (["ann: c (sent 2027-01-04)", later], "line 3: 'c' isn't one of the options"),
+            ([later, "ann: a = a (sent 2027-01-04)"], "line 4: 'a' is ranked twice"),
+            ([later, "ann: a (sent 2026-02-29)"], "line 4: '2026-02-29' isn't a real day"),
+            ([a, a, b, b], clash(5)),
+            ([a, b, a], clash(4)),
+            ([a, b, later, "ann: b (sent 2027-01-05)"], clash(6, day="2027-01-05")),
+            ([a, *bo, b], clash(5, "BO", "2027-01-01")),
+            ([a, b, "bo: c"], "line 5: 'c' isn't one of the options"),
+        ]:
+            with self.subTest(lines):
+                self.assertEqual(outcome(*lines), expected)
+
+    def test_ballots_on_the_last_day_are_refused_just_when_a_count_depends_on_which_was_last(self):
+        options = ["a", "b", "discuss"]
+        rankings = {""} | {
+            "".join(mark + name for mark, name in zip(["", *marks], names))
+            for size in (1, 2, 3)
+            for names in permutations(options, size)
+            for marks in product(">=", repeat=2)
+        }
+
+        def both_counts(text):
+            [(_, tiers)] = outcome(f"ann: {text}")
+            unranked = [name for name in options if not any(name in tier for tier in tiers)]
+            return tally(options, [tiers]).counts, tally(options, [tiers + [unranked]]).counts
+
+        for pair in product(rankings, repeat=2):
+            is_clear = both_counts(pair[0]) == both_counts(pair[1])
+            self.assertEqual(
+                outcome(*(f"ann: {text} (sent 2027-01-04)" for text in pair)),
+                outcome(f"ann: {pair[0]}") if is_clear else clash(4),
+            )
+
+    def test_every_file_of_up_to_four_ballots_is_read_as_a_plain_model_reads_it(self):
+        kinds = [Filed(*kind) for kind in product(["ann", "bo"], ["a", "b"], [None, 1, 2, 3])]
+        for filed in (filed for size in range(5) for filed in product(kinds, repeat=size)):
+            text = HEADING + "".join(
+                f"{voter}: {choice}" + (f" (sent 2027-01-0{day})\n" if day else "\n")
+                for voter, choice, day in filed
+            )
+            try:
+                vote = parse(text)
+                found = sorted(vote.ballots), vote.replaced
+            except BallotError as error:
+                found = error.line
+            self.assertEqual(found, model(filed), text)
+
+
+Filed = namedtuple("Filed", "voter choice day")
+
+
+def model(filed):
+    """Returns the ballots that count and how many were replaced, or the line of the mistake."""
+    pairs = [
+        (line, earlier, ballot)
+        for line, ballot in enumerate(filed, start=3)
+        for earlier in filed[: line - 3]
+        if earlier.voter == ballot.voter
+    ]
+    for line, earlier, ballot in pairs:
+        if earlier.day is None or ballot.day is None:
+            return line
+
+    def is_last(ballot):
+        days = [other.day for other in filed if other.voter == ballot.voter]
+        return ballot.day == max(days)
+
+    for line, earlier, ballot in pairs:
+        if is_last(earlier) and is_last(ballot) and earlier.choice != ballot.choice:
+            return line
+
+    last = set(filter(is_last, filed))
+    return sorted(Ballot(voter, [[choice]]) for voter, choice, _ in last), len(filed) - len(last)
 
 
 unittest.main()
