@@ -49,7 +49,9 @@ pub fn comparisons(options: [Text], tally: Tally) -> List<Text> {
 }
 
 pub fn heading(vote: Vote) -> Text {
-  "{printf.replace_control_chars(vote.title)} ({vote.ballots.size.with_noun("ballot", "ballots")})"
+  var ballots = vote.ballots.size.with_noun("ballot", "ballots")
+  if vote.replaced > 0 { ballots.add(", and {vote.replaced.with_commas()} replaced") }
+  "{printf.replace_control_chars(vote.title)} ({ballots})"
 }
 
 // Names one winner, or else a tie.

@@ -79,3 +79,13 @@ test "a title can't control the terminal" {
 }
 
 expect listed(["a", "b", "c"]) == "a, b and c"
+
+fn heading_with(ballots: Int, replaced: Size) -> Text {
+  heading(Vote { ..vote_of("discuss", [(ballots, "discuss")]), replaced })
+}
+
+test heading_with {
+  2, 0       => "Test (2 ballots)"
+  1, 1       => "Test (1 ballot, and 1 replaced)"
+  1000, 1234 => "Test (1,000 ballots, and 1,234 replaced)"
+}

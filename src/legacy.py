@@ -33,7 +33,8 @@ def tally(vote: Vote) -> OldResult:
 
 
 def _converted(vote):
-    return Vote(vote.title, vote.options, [Ballot(*ballot) for ballot in vote.ballots])
+    ballots = [Ballot(*ballot) for ballot in vote.ballots]
+    return Vote(vote.title, vote.options, ballots, vote.replaced)
 
 
 @contextmanager

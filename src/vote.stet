@@ -5,8 +5,12 @@ pub const keep_discussing = "discuss"
 // The ranking lists tiers, best first, and the options in a tier are ranked equal.
 pub data Ballot { voter: Text, ranking: List<List<Text>> }
 
-pub data Vote { title: Text, options: List<Text>, ballots: List<Ballot> }
-  where options.has(keep_discussing), has_no_repeats(options)
+pub data Vote {
+  title: Text,
+  options: List<Text>,
+  ballots: List<Ballot>,  // Only those that count
+  replaced: Size = 0,     // How many more were sent, and replaced by their voters
+} where options.has(keep_discussing), has_no_repeats(options)
 
 fn has_no_repeats(options: [Text]) -> Bool {
   every b in 0..options.size {
