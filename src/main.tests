@@ -1,7 +1,7 @@
 // These tests run the real main and the real Python module, on a simulated machine.
 import server/scenarios { CommandResult, run_command, write_file }
 import ./model
-import ./samples { assorted_meetings, assorted_votes, rules_text, saved_text }
+import ./samples { assorted_meetings, assorted_votes, rules_text, saved_text, with_earlier_ballots }
 
 const lunch = "vote: Lunch\noptions: soup\nann: soup\n"
 
@@ -624,5 +624,33 @@ test "a mistake with dated ballots refuses the file" with scenarios {
   with_tool(() => {
     expect run_on("tally", vote) == refusal
     expect run_decide("member: ann\nmember: bo", vote) == refusal
+  })
+}
+
+test "tally and decide print what the model does without the replaced ballots" with scenarios {
+  with_tool(() => {
+    for seed, meeting in assorted_meetings(5, 120) {
+      (text, vote) = with_earlier_ballots(meeting.vote, seed)
+      expect run_on("tally", text)
+        == CommandResult { stdout: model.printed(model.tally_report(vote)) }
+      expect run_decide(rules_text(meeting.rules), text) == CommandResult {
+        stdout: model.printed(model.decision_report(Meeting { ..meeting, vote })),
+      }
+    }
+  })
+}
+
+test "recount prints what the model does without the replaced ballots" with scenarios {
+  with_tool(() => {
+    var votes = List<Vote>()
+    for i, plain in assorted_votes(6, 120) {
+      (text, vote) = with_earlier_ballots(plain, i)
+      write_file("{i}", text)
+      votes.push(vote)
+    }
+
+    expect votes.count(vote => vote.replaced > 0) >= 60
+    expect run_command("recount {List.filled_by(votes.size, i => "{i}").join(" ")}")
+      == CommandResult { stdout: model.recount_output(votes) }
   })
 }

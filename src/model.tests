@@ -100,7 +100,9 @@ fn Poll.comparison(self, a: Text, b: Text) -> List<Text> {
 }
 
 fn heading(vote: Vote) -> Text {
-  "{vote.title} ({vote.ballots.size} ballot{if vote.ballots.size == 1 { "" } else { "s" }})"
+  ballots = "{vote.ballots.size} ballot{if vote.ballots.size == 1 { "" } else { "s" }}"
+  if vote.replaced == 0 { return "{vote.title} ({ballots})" }
+  "{vote.title} ({ballots}, and {vote.replaced} replaced)"
 }
 
 pub fn tally_report(vote: Vote) -> List<Text> {

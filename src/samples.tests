@@ -1,5 +1,6 @@
 // Votes for the other tests to share.
 import random
+import time
 import ./grid { Grid }
 import ./legacy { Legacy }
 import ./meeting { Fraction, Meeting, Rules }
@@ -21,11 +22,40 @@ pub fn vote_of(options: Str, groups: [(Int, Str)]) -> Vote {
 // Writes a vote as it would be in a file.
 pub fn saved_text(vote: Vote) -> Text {
   var text = "vote: {vote.title}\noptions: {vote.options.join(", ")}\n"
+  for ballot in vote.ballots { text.add("{ballot_text(ballot)}\n") }
+  text
+}
+
+fn ballot_text(ballot: Ballot) -> Text {
+  "{ballot.voter}: {ballot.ranking.map(tier => tier.join(" = ")).join(" > ")}"
+}
+
+// Writes a vote as if most of its voters had sent up to three other ballots first, in capitals.
+// Those often share a day, and the lines are shuffled. Also returns the vote that should be read.
+pub fn with_earlier_ballots(vote: Vote, seed: Int) -> (Text, Vote) {
+  var rng = random.new(seed), lines = List<Text>()
   for ballot in vote.ballots {
-    text.add("{ballot.voter}: {ballot.ranking.map(tier => tier.join(" = ")).join(" > ")}\n")
+    if rng.chance(0.2) {
+      lines.push("{ballot_text(ballot)}\n")
+      continue
+    }
+
+    last_day = 20_817 + rng.below(5)  // Around New Year 2027
+    lines.push(dated_line(ballot, last_day))
+    for _ in 0..rng.below(4) {
+      ranked = rng.sample(vote.options, rng.below(vote.options.size + 1))
+      earlier = Ballot { voter: ballot.voter.upper_ascii(), ranking: ranked.map(name => [name]) }
+      lines.push(dated_line(earlier, last_day - 1 - rng.below(3)))
+    }
   }
 
-  text
+  rng.shuffle(edit lines)
+  text = saved_text(Vote { ..vote, ballots: [] }) + lines.join("")
+  (text, Vote { ..vote, replaced: lines.size - vote.ballots.size })
+}
+
+fn dated_line(ballot: Ballot, day: Int) -> Text {
+  "{ballot_text(ballot)} (sent {time.Date.from_day_number(day)})\n"
 }
 
 // Puts a vote before the members v1, v2 and so on, with these other lines of a rules file.
