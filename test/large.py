@@ -4,6 +4,7 @@
 import os
 import random
 import subprocess
+from datetime import date
 from pathlib import Path
 
 rng = random.Random(1)
@@ -68,6 +69,22 @@ def many_tied_proposals():
     ]
 
 
+def many_replaced_ballots():
+    """One voter's last ballot of 100,000 decides the vote, since 2,000 others end up level."""
+    sent = [("v0", "a" if day < 100_000 else "b", day) for day in range(1, 100_001)]
+    for i in range(1, 2001):
+        sent += [(f"v{i}", "a", 1), (f"v{i}", "a > b" if i % 2 else "b > a", 2)]
+    rng.shuffle(sent)
+    ballots = "".join(f"{who}: {text} (sent {date.fromordinal(day)})\n" for who, text, day in sent)
+    Path("large.vote").write_text(f"vote: Large\noptions: a, b\n{ballots}")
+
+    heading = "Large (2,001 ballots, and 101,999 replaced)"
+    assert council("tally", "large.vote")[:2] == [heading, "Winner: b"]
+    assert council("recount", "large.vote")[0] == f"large.vote: {heading}"
+    assert "Decision: adopt b" in decide(4001, "")
+    assert decide(4002, "")[-1] == "Decision: none, for lack of a quorum"
+
+
 def many_votes():
     """Some of the changes have each cause, and every one of them is explained."""
     report = council("simulate", "--votes", "10000")
@@ -81,4 +98,5 @@ one_long_circle()
 many_ballots()
 many_members()
 many_tied_proposals()
+many_replaced_ballots()
 many_votes()
