@@ -24,9 +24,24 @@ It exits with 1 if a file can't be read or has a mistake, with 2 for a wrong com
     bo: discuss
     cy:
 
-A file has one vote, with a line for each voter. `>` means "is better than", and `=` "is as good
+A file has one vote, with a line for each ballot. `>` means "is better than", and `=` "is as good
 as". Options that a ballot leaves out are equal, and below the rest. `discuss` is the option to
 keep discussing, and is added at the end if it isn't listed.
+
+### Sending a new ballot
+    ann: meson > cmake (sent 2027-01-04)
+    bo: cmake
+    ann: cmake > meson (sent 2027-01-06)
+    cy: (sent 2027-01-05)
+
+A ballot may end with the day on which it was sent, and one that doesn't must be its voter's only
+ballot. The last one that a voter sent counts, wherever it's filed, even if it's blank. The others
+must still be free of mistakes, but they only show in the heading:
+
+    Which build system? (3 ballots, and 1 replaced)
+
+If a voter sent different ballots on their last day, the dates can't say which counts, so the file is
+refused. Put a `#` before the one that came first, or have them send a new one on a later day.
 
 ## Reading a recount
 A victory is as strong as the number of ballots on its winning side, and a chain of victories is as
@@ -62,7 +77,7 @@ over* an option if another one wins more contests.
 | `chair: ann` | Optional | The member whose ballot narrows a tie |
 | `needs: relicense 2/3` | At most one for each proposal of this vote | A fraction above 1/2 and at most 1, in whole numbers up to 1000 |
 
-1. Without a quorum, nothing is decided. Every ballot counts toward it, even a blank one.
+1. Without a quorum, nothing is decided. Each voter counts once toward it, even with a blank ballot.
 2. A proposal *passes* if it beats `discuss` head to head. With `needs`, its side must also be at
    least that fraction of the two sides together. A ballot that has them equal is on neither side.
 3. If none passes, the council keeps discussing. Otherwise the Schulze method picks among those that
@@ -85,6 +100,9 @@ proposals pass, their chains follow. Every decision exits with 0.
     Decision: adopt bsd
 
 ## How sure it is
+The proofs start from the ballots that count. Picking each voter's last ballot is part of parsing,
+and is only tested.
+
 **Proved,** for any vote once it's parsed, and any tally that finishes:
 - The new head-to-head counts follow the ballots, with unranked options equal and last.
 - The winners are exactly those that the Schulze method defines, and there's at least one.
@@ -119,12 +137,15 @@ proposals pass, their chains follow. Every decision exits with 0.
 
 **Checked on every call:** a parsed vote has `discuss` and no option twice, the old module's counts
 have a row for each option, its winner is the first leader by those counts, and the search for a
-chain finds one where there is one. In `decide`, nobody is a member twice, each ballot carries a
-different member's name, and the quorum and the fractions are in range.
+chain finds one where there is one. In `decide`, nobody is a member twice, each ballot that counts
+carries a different member's name, and the quorum and the fractions are in range.
 
 **Only tested:**
 - The Python module in legacy/, which parses every vote and gives the old results. No proof says
-  that a parsed vote matches its file, or that nobody votes twice.
+  that a parsed vote matches its file, or that nobody counts twice.
+- Reading dates, and leaving out replaced ballots whatever their order. The parser is compared with a
+  plain model on every file of up to four ballots from two voters, two rankings and three days or
+  none. So is each command's output, on 120 shuffled votes.
 - The parser of the rules, also in legacy/, and its matching of voters and the chair to members.
 - Putting the results into sentences, tables and printed totals, and the commands that tie it all
   together. Their whole output is compared with that of a plain model, src/model.tests, on about
