@@ -65,7 +65,7 @@ over* an option if another one wins more contests.
 | unranked options | Counting them last changes who leads the old tally, or who wins by the Schulze method |
 | circular preferences | A new winner lost a head-to-head contest, and makes up for it by a chain |
 | listing order | Several options shared the old tally's lead, so the first one listed won |
-| drawn contests | On the new counts, the old method passes over an unbeaten winner, or lets a loser share its lead |
+| drawn contests | A new winner is unbeaten, but on the new counts the old method passes over it, or ties it with a loser |
 
 ## Deciding a vote
 `decide RULES VOTE` takes a rules file, which has these lines in any order, and comments as in a vote.
@@ -100,55 +100,61 @@ proposals pass, their chains follow. Every decision exits with 0.
     Decision: adopt bsd
 
 ## How sure it is
-The proofs start from the ballots that count. Picking each voter's last ballot is part of parsing,
-and is only tested.
+The proofs start once the files are read and each voter's last ballot is picked, and they stop short
+of printing. So **no proof says that a vote or its rules were read rightly, or that each voter counts
+once.** Nor does one say that a command always finishes.
 
-**Proved,** for any vote once it's parsed, and any tally that finishes:
-- The new head-to-head counts follow the ballots, with unranked options equal and last.
+**Proved** of a tally:
+- The head-to-head counts follow the ballots, with unranked options equal and last.
 - The winners are exactly those that the Schulze method defines, and there's at least one.
 - An option that beats every other head to head wins alone.
 - Reordering the ballots or the options never changes the set of winners.
 - Two options that draw with each other, and have the same counts against the rest, win or lose together.
 - A chain that's found is made of real victories, and no chain is stronger.
-- `tally`'s report announces a tie as a tie, and otherwise names the sole winner. How a tie's names
-  are joined, and the rest of the report, are only tested.
+- `tally`'s report announces a tie as a tie, and otherwise names the sole winner.
 
-**Proved,** for any recount that finishes, taking the old module's counts and winner as given:
+**Proved** of a recount, taking the old module's counts and winner as given:
 - A result counts as changed unless the old winner wins alone, and a change always has a cause.
-- Each cause is blamed exactly when the table above says. A blamed circle has a winner on it, and
-  draws are only blamed if an unbeaten winner drew a contest.
+- Each cause is blamed exactly when the table under "Reading a recount" says.
+- If a circle is blamed, a winner is on one. If draws are blamed, an unbeaten winner drew a contest.
 - If the old method passes over a winner on the new counts, a circle is blamed if that winner lost a
   contest, and draws if it didn't.
-- The lost or drawn contest that's picked to explain a cause is one that a winner really lost or drew.
-  It belongs to a winner that the old method passes over, if that cause fits such a winner.
-- An option that beats every other, on both the old counts and the new, is unchanged and has no cause.
-- Adding a recount to the summary counts it once: as changed or unchanged, as a tie if it is one, and
-  in the row of each of its causes.
+- The defeat or draw that's picked as an example is really a winner's. A winner that the old method
+  passes over is picked before any other.
+- If one option beats every other on both the old counts and the new, the result is unchanged, and
+  nothing is blamed.
+- Each recount that's added to the totals counts once: as changed or unchanged, as a tie if it is one,
+  and under each of its causes.
 
-**Proved,** for any rules and vote once they're parsed, and any decision that finishes:
-- The decision is exactly the one that the four steps above give.
+**Proved** of a decision:
+- It's exactly the one that the four steps under "Deciding a vote" give.
 - No proposal is adopted without a quorum of members and the majority that it needs against `discuss`.
 - With a quorum, a passing proposal that beats every other passing one is adopted.
-- The chair only chooses among tied proposals, and can't change a sole winner or reject them all.
+- The chair only chooses among the proposals that tie in step 3, and can't reject them all.
 - Reordering the ballots, the options, the members or the `needs` never changes whether there's a
-  quorum, or what's adopted or left tied. That a file's lines parse alike in any order is only tested.
-- The report has a `Decision` line that says which kind of decision it is, and names an adopted
-  proposal. The names in a tie, and the rest of the report, are only tested.
+  quorum, or what's adopted or left tied.
+- The report has a `Decision` line that gives the right kind of decision, and names any proposal
+  that's adopted.
 
-**Checked on every call:** a parsed vote has `discuss` and no option twice, the old module's counts
-have a row for each option, its winner is the first leader by those counts, and the search for a
-chain finds one where there is one. In `decide`, nobody is a member twice, each ballot that counts
-carries a different member's name, and the quorum and the fractions are in range.
+**Checked on every call,** so that the program stops if one fails:
+- A vote has `discuss`, and no option twice.
+- The old module's counts have a row for each option, and its winner is the first leader by those counts.
+- The search for a chain finds one where there is one.
+- In `decide` alone, nobody is a member twice, each ballot that counts is from a different member, and
+  the quorum and the fractions are in range.
+
+These checks compare names letter for letter, so they wouldn't notice both `ann` and `ANN`.
 
 **Only tested:**
-- The Python module in legacy/, which parses every vote and gives the old results. No proof says
-  that a parsed vote matches its file, or that nobody counts twice.
-- Reading dates, and leaving out replaced ballots whatever their order. The parser is compared with a
-  plain model on every file of up to four ballots from two voters, two rankings and three days or
-  none. So is each command's output, on 120 shuffled votes.
-- The parser of the rules, also in legacy/, and its matching of voters and the chair to members.
-- Putting the results into sentences, tables and printed totals, and the commands that tie it all
-  together. Their whole output is compared with that of a plain model, src/model.tests, on about
-  2,000 votes with up to six options, and 3,000 more for `decide`.
+- Reading a vote or its rules, with the lines in any order. The Python in legacy/ does that.
+- Telling whether two names are the same person's, matching voters and the chair to members, and
+  matching each `needs` to its proposal.
+- Reading dates, and keeping only each voter's last ballot. That's compared with a plain model on
+  every file of up to four ballots from two voters, two rankings and three days or none. So is each
+  command's output, on 120 shuffled votes.
+- The old module's counts.
+- The commands themselves, and all else that they print, such as the names in a tie, the sentences,
+  the tables and the totals. Their whole output is compared with that of a plain model,
+  src/model.tests, on about 2,000 votes with up to six options, and 3,000 more for `decide`.
 - That a chain that's shown is the shortest of the strongest.
 - The generated votes.
