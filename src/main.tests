@@ -654,3 +654,26 @@ test "recount prints what the model does without the replaced ballots" with scen
       == CommandResult { stdout: model.recount_output(votes) }
   })
 }
+
+fn refusal_for(mistake: Str) -> CommandResult {
+  CommandResult { exit_code: 1, stderr: "council: {mistake}\n" }
+}
+
+const list_discuss = "list 'discuss' as an option, since a proposal must beat it to be adopted"
+
+test "another name for discuss can't get a proposal past its majority" with scenarios {
+  rules = "member: ann\nmember: bo\nmember: cy\nmember: dee\nmember: eli\nneeds: amend 2/3\n"
+  vote = """
+    # Amending needs two thirds.
+    vote: Amend the charter?
+    options: amend, further-discussion
+    ann: amend > further-discussion
+    bo: amend > further-discussion
+    cy: amend > further-discussion
+    dee: further-discussion > amend
+    eli: further-discussion > amend
+    """
+  with_tool(() => {
+    expect run_decide(rules, vote) == refusal_for("x.vote:3: {list_discuss}")
+  })
+}
