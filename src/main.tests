@@ -677,3 +677,32 @@ test "another name for discuss can't get a proposal past its majority" with scen
     expect run_decide(rules, vote) == refusal_for("x.vote:3: {list_discuss}")
   })
 }
+
+// The same vote, as a council would write it that has its own name for "discuss", or none.
+fn with_discuss_as(vote: Vote, name: Str) -> Text {
+  if not name.is_empty() { return saved_text(vote).replace("discuss", name) }
+
+  options = vote.options.filter(option => option != "discuss")
+  ballots = vote.ballots.map(ballot => "{ballot.voter}: {options[0]}\n")
+  "vote: {vote.title}\noptions: {options.join(", ")}\n{ballots.join("")}"
+}
+
+test "only a vote that lists discuss is decided, but any other is tallied as if it came last"
+    with scenarios {
+  name = each("", "further-discussion", "discussion", "no-discuss", "d\u{456}scuss")
+  with_tool(() => {
+    for meeting in assorted_meetings(7, 30).filter(meeting => meeting.vote.options.size > 1) {
+      rules = rules_text(meeting.rules)
+      unlisted = with_discuss_as(meeting.vote, name)
+      options = unlisted.lines()[1]
+      listed = unlisted.replace(options, "{options}, discuss")
+      expect run_decide(rules, unlisted) == refusal_for("x.vote:2: {list_discuss}")
+      expect run_decide(rules, listed).stdout.contains("\nDecision: ")
+
+      for command in ["tally", "recount"] {
+        run = run_on(command, unlisted)
+        expect run.exit_code == 0 and run == run_on(command, listed)
+      }
+    }
+  })
+}
