@@ -22,6 +22,7 @@ The rules about winners speak of the tally, and not of what `decide` adopts.
 11. Reordering the ballots, the options or the rules never changes what's adopted or left tied.
 12. Each voter counts once, in the counts and toward the quorum, however many ballots they sent.
 13. A replaced ballot has no effect on any count, winner, casting vote or decision.
+14. Nothing is adopted from a vote that didn't list `discuss`.
 
 ## Other rules
 - A victory's opponents don't weaken it: 5-4 is stronger than 4-0, and 4-2 is no stronger than 4-3.

@@ -26,7 +26,8 @@ It exits with 1 if a file can't be read or has a mistake, with 2 for a wrong com
 
 A file has one vote, with a line for each ballot. `>` means "is better than", and `=` "is as good
 as". Options that a ballot leaves out are equal, and below the rest. `discuss` is the option to
-keep discussing, and is added at the end if it isn't listed.
+keep discussing. If it isn't listed, `tally` and `recount` add it at the end, and `decide` refuses
+the vote.
 
 ### Sending a new ballot
     ann: meson > cmake (sent 2027-01-04)

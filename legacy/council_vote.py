@@ -47,13 +47,22 @@ class BallotError(Exception):
 def parse(text, members=None):
     """Returns the Vote in the text, or raises BallotError for its first mistake.
 
-    If there's a list of members, only they may vote, and each voter is spelt as in that list.
+    A vote that's to be decided comes with a list of members. Then it has to list "discuss", only
+    they may vote, and each voter is spelt as in that list.
     Ballots that disagree on a voter's last day are reported last, since a later one may follow.
     """
     spellings = {name_key(member): member for member in members or []}
     entries, last_line = read_entries(text), last_line_of(text)
     _, title = _heading(entries, "vote", "TITLE", last_line)
-    options = _parse_options(*_heading(entries, "options", "NAME, NAME", last_line))
+    line, listed = _heading(entries, "options", "NAME, NAME", last_line)
+    options = _parse_options(line, listed)
+    if KEEP_DISCUSSING not in options:
+        if members is not None:
+            # Voters may have ranked another name for it, and left an added one below everything.
+            raise BallotError(
+                line, "list 'discuss' as an option, since a proposal must beat it to be adopted"
+            )
+        options.append(KEEP_DISCUSSING)
 
     box, known = _BallotBox(options), set(options)
     for line, voter, value in entries:
@@ -174,9 +183,6 @@ def _parse_options(line, text):
             raise BallotError(line, f"write {name!r} as {KEEP_DISCUSSING!r}")
         keys.add(key)
         options.append(name)
-
-    if KEEP_DISCUSSING not in options:
-        options.append(KEEP_DISCUSSING)
     return options
 
 

@@ -62,7 +62,7 @@ test "the old counts follow the marks on each ballot that ranks both options" (s
 
 test "a meeting comes back with its chair and its voters spelt as members" {
   rules = "chair: ANN\nmember: Ann\nmember: Bo Li\nquorum: 1\nneeds: a 4/6"
-  expect Legacy.parse_meeting(rules, "vote: Test\noptions: a\nbo  li: a") == Meeting {
+  expect Legacy.parse_meeting(rules, "vote: Test\noptions: a, discuss\nbo  li: a") == Meeting {
     rules: Rules {
       members: ["Ann", "Bo Li"],
       quorum: 1,
@@ -78,7 +78,8 @@ test "a meeting comes back with its chair and its voters spelt as members" {
 }
 
 fn mistake_in(rules: Str, ballots: Str) -> Text? {
-  _ = Legacy.parse_meeting("member: ann\n{rules}", "vote: Test\noptions: a\n{ballots}") catch e {
+  vote = "vote: Test\noptions: a, discuss\n{ballots}"
+  _ = Legacy.parse_meeting("member: ann\n{rules}", vote) catch e {
     return match e {
       :in_rules(mistake) => "rules:{mistake.line}: {mistake.message}"
       :in_vote(mistake) => "vote:{mistake.line}: {mistake.message}"

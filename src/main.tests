@@ -234,7 +234,7 @@ test "nothing is decided without a quorum" with scenarios {
   rules = "member: ann\nmember: bo\nmember: cy\nmember: dee\n"
   vote = """
     vote: Move the list?
-    options: move
+    options: move, discuss
     cy: move
     ann:
     """
@@ -312,7 +312,7 @@ test "a tie that the chair only narrows stands" with scenarios {
   rules = "member: ann\nmember: bo\nmember: cy\nchair: CY\n"
   vote = """
     vote: Which logo?
-    options: owl, fox, elk
+    options: owl, fox, elk, discuss
     ann: owl = fox = elk
     bo: elk
     cy: fox = owl
@@ -386,7 +386,7 @@ test "only chains through passing proposals count" with scenarios {
 
 test "a misspelt name can't vote" with scenarios {
   rules = "member: ann\nmember: bo\nmember: cy\n"
-  vote = "vote: Move the list?\noptions: move\nann: move\nbo: discuss\nanne: move\n"
+  vote = "vote: Move the list?\noptions: move, discuss\nann: move\nbo: discuss\nanne: move\n"
   with_tool(() => {
     expect run_decide(rules, vote)
       == CommandResult { exit_code: 1, stderr: "council: x.vote:5: 'anne' isn't a member\n" }
@@ -395,7 +395,7 @@ test "a misspelt name can't vote" with scenarios {
 
 test "a misspelt proposal can't escape its majority" with scenarios {
   rules = "member: ann\nmember: bo\nneeds: ammend 2/3\nquorum: 2\n"
-  vote = "vote: Amend the charter?\noptions: amend\nann: amend\nbo: amend\n"
+  vote = "vote: Amend the charter?\noptions: amend, discuss\nann: amend\nbo: amend\n"
   stderr = "council: council.rules:3: 'ammend' isn't one of the proposals\n"
   with_tool(() => {
     expect run_decide(rules, vote) == CommandResult { exit_code: 1, stderr }
@@ -419,7 +419,7 @@ test "decide takes just two files" with scenarios {
 test "a member's name can't control the terminal" with scenarios {
   rules = "member: a\u{1b}nn\nmember: b\u{1b}o\nchair: ann\nmember: cy"
   with_tool(() => {
-    report = run_decide(rules, "vote: Test\noptions: a, b\nann: a\ncy: b").stdout
+    report = run_decide(rules, "vote: Test\noptions: a, b, discuss\nann: a\ncy: b").stdout
     expect report.contains("Absent: b\u{fffd}o\n") and report.contains(": a\u{fffd}nn prefers a\n")
   })
 }
@@ -619,7 +619,7 @@ test "a mistake with dated ballots refuses the file" with scenarios {
       "4: 'ann' sent different ballots on 2027-01-04, and either could be the last",
     ),
   )
-  vote = "vote: Move the list?\noptions: move\n{ballots}"
+  vote = "vote: Move the list?\noptions: move, discuss\n{ballots}"
   refusal = CommandResult { exit_code: 1, stderr: "council: x.vote:{mistake}\n" }
   with_tool(() => {
     expect run_on("tally", vote) == refusal
@@ -675,6 +675,26 @@ test "another name for discuss can't get a proposal past its majority" with scen
     """
   with_tool(() => {
     expect run_decide(rules, vote) == refusal_for("x.vote:3: {list_discuss}")
+  })
+}
+
+test "a missing discuss comes before the quorum, a tie, a stranger or a misspelt need"
+    with scenarios {
+  (rules, vote) = each(
+    ("member: cy\nmember: dee\n", "Move the list?\noptions: move\ncy: move\nann:\n"),
+    (
+      "member: cy\nchair: CY\n",
+      "Which logo?\noptions: owl, fox, elk\nann: owl = fox = elk\nbo: elk\ncy: fox = owl\n",
+    ),
+    ("member: cy\n", "Move the list?\noptions: move\nann: move\nbo: discuss\nanne: move\n"),
+    (
+      "needs: ammend 2/3\nquorum: 2\n",
+      "Amend the charter?\noptions: amend\nann: amend\nbo: amend\n",
+    ),
+  )
+  with_tool(() => {
+    expect run_decide("member: ann\nmember: bo\n{rules}", "vote: {vote}")
+      == refusal_for("x.vote:2: {list_discuss}")
   })
 }
 

@@ -50,7 +50,7 @@ def decide(members, rules):
 def many_members():
     """One ballot in 100,000 makes the quorum, and one decides whether a fraction is met."""
     for against, verdict in [(100, "adopt a"), (101, "keep discussing")]:
-        save(["a"], [["a"]] * (100_000 - against) + [["discuss"]] * against)
+        save(["a", "discuss"], [["a"]] * (100_000 - against) + [["discuss"]] * against)
         report = decide(199_999, "needs: a 999/1000")
         assert report[2] == "Voted: 100000 of 199999, quorum 100000"
         assert report[-1] == f"Decision: {verdict}"
@@ -60,7 +60,7 @@ def many_members():
 def many_tied_proposals():
     """Every rotation of 300 proposals is a tie, which the chair breaks."""
     options = [f"o{i}" for i in range(300)]
-    save(options, [options[i:] + options[:i] for i in range(300)])
+    save([*options, "discuss"], [options[i:] + options[:i] for i in range(300)])
     report = decide(300, "chair: v123\n" + "".join(f"needs: {name} 1/1\n" for name in options))
     assert report[303:306] == [
         f"Tied: {', '.join(options[:-1])} and o299",
@@ -76,7 +76,7 @@ def many_replaced_ballots():
         sent += [(f"v{i}", "a", 1), (f"v{i}", "a > b" if i % 2 else "b > a", 2)]
     rng.shuffle(sent)
     ballots = "".join(f"{who}: {text} (sent {date.fromordinal(day)})\n" for who, text, day in sent)
-    Path("large.vote").write_text(f"vote: Large\noptions: a, b\n{ballots}")
+    Path("large.vote").write_text(f"vote: Large\noptions: a, b, discuss\n{ballots}")
 
     heading = "Large (2,001 ballots, and 101,999 replaced)"
     assert council("tally", "large.vote")[:2] == [heading, "Winner: b"]

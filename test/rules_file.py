@@ -15,7 +15,7 @@ from council_rules import Need, Rules, parse
 from council_vote import BallotError
 
 MEMBERS = "member: ann\nmember: bo\n"
-HEADING = "vote: Test\noptions: a, b\n"
+HEADING = "vote: Test\noptions: a, b, discuss\n"
 
 
 def mistake_in(text, parser=parse):
