@@ -726,3 +726,15 @@ test "only a vote that lists discuss is decided, but any other is tallied as if 
     }
   })
 }
+
+const one_each = "isn't a voter's name: it holds a comma, and each person needs a line"
+
+test "several people can't share a member's line, or a ballot" with scenarios {
+  rules = "member: ann\nmember: bo\nmember: cy, di, ed\n"
+  with_tool(() => {
+    expect run_decide(rules, "vote: Which one?\noptions: a, b, discuss\nann: a\nbo: a\n")
+      == refusal_for("council.rules:3: 'cy, di, ed' {one_each}")
+    expect run_on("tally", "vote: Which one?\noptions: a, b\nann, bo, cy: a\ndee: b\neli: b\n")
+      == refusal_for("x.vote:3: 'ann, bo, cy' {one_each}")
+  })
+}
