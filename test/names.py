@@ -1,0 +1,76 @@
+#!/usr/bin/env python3
+"""Tests that only one person's name counts as a voter or a member, however it's typed."""
+
+import sys
+import unittest
+from itertools import product
+from pathlib import Path
+from unicodedata import normalize
+
+sys.dont_write_bytecode = True
+sys.path.insert(0, str(Path(__file__).resolve().parent.parent / "legacy"))
+
+import council_rules
+import council_vote
+from council_vote import BallotError
+
+HEADING = "vote: Test\noptions: a, b, discuss\n"
+PEOPLE = ["ann", "Bo Li", "O'Neil", "@cy", "7of9", "\u674e", "Ann (Sentry)", "Jo Winner", "results"]
+CHARACTERS = list(map(chr, range(sys.maxunicode + 1)))
+
+SPACES = ["  ", "\t", "\u00a0", "\u3000"]
+INVISIBLE = ["\x00", "\u00ad", "\u200b", "\u3164", "\ufe0f"]
+
+
+def retypings(text):
+    """Returns ways to type the text that all compare alike."""
+    wide = "".join(chr(ord(char) + 0xFEE0) if "!" <= char <= "~" else char for char in text)
+    return [
+        *[text, text.upper(), wide],
+        *[space + text.replace(" ", space) + space for space in SPACES],
+        *[mark + mark.join(text) + mark for mark in INVISIBLE],
+    ]
+
+
+def mistakes_with(name):
+    """Puts the name on line 3, in each place that takes one. Returns each mistake, or None."""
+    replaced = f"{HEADING}{name}: a (sent 2027-01-04)\n{name}: b (sent 2027-01-06)"
+    return [
+        mistake_in(council_vote.parse, f"{HEADING}{name}: a"),
+        mistake_in(council_vote.parse, f"{HEADING}{name}:"),
+        mistake_in(council_vote.parse, replaced),
+        mistake_in(council_vote.parse, f"{HEADING}{name}: a", [name]),
+        mistake_in(council_rules.parse, f"member: zed\n\nmember: {name}"),
+        mistake_in(council_rules.parse, f"member: zed\n\nchair: {name}"),
+    ]
+
+
+def mistake_in(parser, *arguments):
+    try:
+        parser(*arguments)
+    except BallotError as error:
+        return str(error)
+    return None
+
+
+class Names(unittest.TestCase):
+    def assert_refused(self, name, advice):
+        for typed in retypings(name):
+            for mistake in mistakes_with(typed):
+                self.assertRegex(str(mistake), f"^line 3: .*{advice}", ascii(typed))
+
+    def test_one_person_can_vote_be_a_member_and_chair(self):
+        for name in PEOPLE:
+            for typed in retypings(name):
+                rules = council_rules.parse(f"member: {name}\nchair: {typed}")
+                vote = council_vote.parse(f"{HEADING}{typed}: a", rules.members)
+                self.assertEqual((rules.chair, vote.ballots), (name, [(name, [["a"]])]))
+
+    def test_a_list_of_people_never_counts_as_one(self):
+        commas = [char for char in CHARACTERS if normalize("NFKC", char) == ","]
+        for first, second, comma in product(PEOPLE, PEOPLE, commas):
+            for listed in ("{0}{2}{1}", "{0}{2} {1}", "{0} {2} {1} and di", "{0}{2}"):
+                self.assert_refused(listed.format(first, second, comma), "each person needs a line")
+
+
+unittest.main()
