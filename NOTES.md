@@ -5,6 +5,8 @@
   ballots aren't always filed in order. Going by the file's order would break rules 2 and 11, and any
   other pick might count a replaced ballot. So for now the file is refused, until one of them is
   commented out or the voter sends a later one. Would you like a time of day in the form?
+- **Should other scripts' commas be refused in a name too?** For now a comma is `,` and what compares
+  alike with it, such as the full-width `，`. So names that are joined by `、` or `،` count as one.
 
 ## Rules that must always hold
 The rules about winners speak of the tally, and not of what `decide` adopts.
@@ -23,6 +25,8 @@ The rules about winners speak of the tally, and not of what `decide` adopts.
 12. Each voter counts once, in the counts and toward the quorum, however many ballots they sent.
 13. A replaced ballot has no effect on any count, winner, casting vote or decision.
 14. Nothing is adopted from a vote that didn't list `discuss`.
+15. A name that breaks the rules under "Names" in README.md never counts as a voter or a member, in
+    any command.
 
 ## Other rules
 - A victory's opponents don't weaken it: 5-4 is stronger than 4-0, and 4-2 is no stronger than 4-3.

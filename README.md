@@ -29,6 +29,13 @@ as". Options that a ballot leaves out are equal, and below the rest. `discuss` i
 keep discussing. If it isn't listed, `tally` and `recount` add it at the end, and `decide` refuses
 the vote.
 
+### Names
+These rules are for voters, members and the chair, and not for options. They judge a name as it's
+compared, so case, spacing and invisible characters hide nothing. Breaking one is a mistake on that
+line, even in a replaced ballot.
+
+- A name can't hold a comma. Each person needs a line.
+
 ### Sending a new ballot
     ann: meson > cmake (sent 2027-01-04)
     bo: cmake

@@ -15,7 +15,7 @@ from collections import namedtuple
 from council_vote import (
     KEEP_DISCUSSING,
     BallotError,
-    is_voters_name,
+    check_voters_name,
     last_line_of,
     name_key,
     read_entries,
@@ -77,8 +77,7 @@ def check_needs(rules, options):
 
 def _member_key(line, name):
     key = name_key(name)
-    if not is_voters_name(name, key):
-        raise BallotError(line, f"{name!r} isn't a voter's name")
+    check_voters_name(line, name, key)
     return key
 
 

@@ -69,8 +69,7 @@ def parse(text, members=None):
         key = name_key(voter)
         if key in _HEADINGS:
             raise BallotError(line, f'a file has only one "{key}:" line')
-        if not is_voters_name(voter, key):
-            raise BallotError(line, f"{voter!r} isn't a voter's name")
+        check_voters_name(line, voter, key)
         ranking, day = _split_day(line, value)
         if not box.may_send(key, day):
             raise BallotError(line, f"{voter!r} has already voted")
@@ -124,10 +123,19 @@ class _BallotBox:
         return (tiers or self._all_equal) == (others or self._all_equal)
 
 
-def is_voters_name(name, key):
-    """Whether a ballot can carry the name, which has this key."""
+def check_voters_name(line, name, key):
+    """Raises BallotError unless a ballot can carry the name.
+
+    The rules go by the name's key, so that case, spacing and invisible characters hide nothing.
+    """
+    if "," in key:
+        advice = ": it holds a comma, and each person needs a line"
     # Invisible characters can make a line look like a comment, or like a ballot with no name.
-    return bool(key) and not key.startswith("#") and key not in _HEADINGS and ":" not in name
+    elif not key or key.startswith("#") or key in _HEADINGS or ":" in name:
+        advice = ""
+    else:
+        return
+    raise BallotError(line, f"{name!r} isn't a voter's name{advice}")
 
 
 def last_line_of(text):

@@ -173,7 +173,7 @@ class Names(unittest.TestCase):
 
     def test_adding_a_character_makes_a_new_voter_just_when_it_can_be_seen(self):
         for char in ASSIGNED:
-            if char != ":" and not char.isspace():
+            if char != ":" and not char.isspace() and "," not in normalize("NFKC", char):
                 retyped = f"an{char}n"
                 self.assertEqual(
                     mistake_in(f"{HEADING}ann: a\n{retyped}: b"),
