@@ -738,3 +738,12 @@ test "several people can't share a member's line, or a ballot" with scenarios {
       == refusal_for("x.vote:3: 'ann, bo, cy' {one_each}")
   })
 }
+
+test "a date in the wrong place can't make a second voter" with scenarios {
+  vote = "vote: Which one?\noptions: a, b\nann: a (sent 2027-01-04)\nann (sent 2027-01-06): b\n"
+  with_tool(() => {
+    expect run_on("tally", vote) == refusal_for(
+      "x.vote:4: 'ann (sent 2027-01-06)' isn't a voter's name: the date goes at the end of a ballot"
+    )
+  })
+}
