@@ -15,7 +15,10 @@ import council_vote
 from council_vote import BallotError
 
 HEADING = "vote: Test\noptions: a, b, discuss\n"
-PEOPLE = ["ann", "Bo Li", "O'Neil", "@cy", "7of9", "\u674e", "Ann (Sentry)", "Jo Winner", "results"]
+PEOPLE = [
+    *["ann", "Bo Li", "O'Neil", "@cy", "7of9", "\u674e"],
+    *["Ann (Sentry)", "Ann (sent)", "Millicent Sent Lee", "Jo Winner", "results"],
+]
 CHARACTERS = list(map(chr, range(sys.maxunicode + 1)))
 
 SPACES = ["  ", "\t", "\u00a0", "\u3000"]
@@ -71,6 +74,21 @@ class Names(unittest.TestCase):
         for first, second, comma in product(PEOPLE, PEOPLE, commas):
             for listed in ("{0}{2}{1}", "{0}{2} {1}", "{0} {2} {1} and di", "{0}{2}"):
                 self.assert_refused(listed.format(first, second, comma), "each person needs a line")
+
+    def test_a_new_ballot_replaces_the_old_one_or_is_refused_wherever_its_date_is(self):
+        for name, date in product(PEOPLE, retypings("(sent 2027-01-06)")):
+            first, ballot = f"{HEADING}{name}: a (sent 2027-01-04)\n", f"{name}: b > a "
+            for at in range(len(ballot) + 1):
+                text = first + ballot[:at] + date + ballot[at:]
+                if mistake := mistake_in(council_vote.parse, text):
+                    self.assertRegex(mistake, "^line 4: ")
+                else:
+                    self.assertEqual(council_vote.parse(text).ballots, [(name, [["b"], ["a"]])])
+
+    def test_a_date_is_never_part_of_a_name(self):
+        dates = ["(sent 2027-01-06)", "(sent 2027-01-06", "(sent Jan 6, 2027)", "(sent late)"]
+        for name, date, place in product(PEOPLE, dates, ["{0} {1}", "{0}{1}", "{1} {0}"]):
+            self.assert_refused(place.format(name, date), "the date goes at the end")
 
 
 unittest.main()
