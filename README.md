@@ -35,6 +35,7 @@ compared, so case, spacing and invisible characters hide nothing. Breaking one i
 line, even in a replaced ballot.
 
 - A name can't hold a comma. Each person needs a line.
+- It can't hold `(sent` followed by a space. The date goes at the end. `Ann (Sentry)` is a name.
 
 ### Sending a new ballot
     ann: meson > cmake (sent 2027-01-04)

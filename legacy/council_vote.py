@@ -128,7 +128,9 @@ def check_voters_name(line, name, key):
 
     The rules go by the name's key, so that case, spacing and invisible characters hide nothing.
     """
-    if "," in key:
+    if "(sent " in key:
+        advice = ": the date goes at the end of a ballot"
+    elif "," in key:
         advice = ": it holds a comma, and each person needs a line"
     # Invisible characters can make a line look like a comment, or like a ballot with no name.
     elif not key or key.startswith("#") or key in _HEADINGS or ":" in name:
