@@ -747,3 +747,26 @@ test "a date in the wrong place can't make a second voter" with scenarios {
     )
   })
 }
+
+const not_a_note = "isn't a voter's name: a note begins with \"#\""
+
+test "a note or a struck-out ballot can't break a tie" with scenarios {
+  name = each("// ann", "> ann", "-ann", "Result")
+  vote = "vote: Which one?\noptions: a, b\nann: a\nbo: b\n{name}: a\n"
+  advice = if name == "Result" { "" } else { ", and a name with a letter, a digit or \"@\"" }
+  refusal = refusal_for("x.vote:5: '{name}' {not_a_note}{advice}")
+  totals = """
+    Recounted 0 votes: 0 changed, 0 tied.
+      depended on           changed  unchanged
+      unranked options            0          0
+      circular preferences        0          0
+      listing order               0          0
+      drawn contests              0          0
+    Left out 1 file that couldn't be read.
+
+    """
+  with_tool(() => {
+    expect run_on("tally", vote) == refusal
+    expect run_on("recount", vote) == CommandResult { ..refusal, stdout: totals }
+  })
+}
