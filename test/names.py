@@ -5,7 +5,8 @@ import sys
 import unittest
 from itertools import product
 from pathlib import Path
-from unicodedata import normalize
+from string import punctuation
+from unicodedata import category, normalize
 
 sys.dont_write_bytecode = True
 sys.path.insert(0, str(Path(__file__).resolve().parent.parent / "legacy"))
@@ -89,6 +90,31 @@ class Names(unittest.TestCase):
         dates = ["(sent 2027-01-06)", "(sent 2027-01-06", "(sent Jan 6, 2027)", "(sent late)"]
         for name, date, place in product(PEOPLE, dates, ["{0} {1}", "{0}{1}", "{1} {0}"]):
             self.assert_refused(place.format(name, date), "the date goes at the end")
+
+    def test_a_name_begins_with_a_letter_or_a_digit_of_any_script_or_an_at_sign(self):
+        # Those that compare as something else are left to `retypings`.
+        for char in CHARACTERS:
+            if char not in "#:" and council_vote.name_key(char) == char:
+                mistake = mistake_in(council_vote.parse, f"{HEADING}{char}ann: a")
+                is_name = char == "@" or category(char)[0] in "LN"
+                self.assertEqual(mistake is None, is_name, ascii(char))
+
+    def test_a_ballot_that_is_marked_as_a_note_never_counts(self):
+        marks = ["//", "--", "/*", "<!--", "~~", "\u2022", "\u2014", "\u2717", "\u0336"]
+        marks += [mark for mark in punctuation if mark not in "#:@"]
+        for mark, space, name in product(marks, ["", " "], PEOPLE):
+            self.assert_refused(mark + space + name, 'a note begins with "#"')
+
+    def test_a_footer_never_counts(self):
+        for label in ["result", "winner", "absent"]:
+            self.assert_refused(label, 'a note begins with "#"')
+
+    def test_the_rules_for_names_are_not_for_options(self):
+        options = ["result", "Winner", "absent", "-a", "//", "(sent", "#1", "discuss"]
+        vote = council_vote.parse(
+            f"vote: Test\noptions: {', '.join(options)}\nann: {' = '.join(options)}", ["ann"]
+        )
+        self.assertEqual(vote.ballots, [("ann", [options])])
 
 
 unittest.main()
