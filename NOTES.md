@@ -48,6 +48,8 @@ The rules about winners speak of the tally, and not of what `decide` adopts.
   characters or how an accent was typed. No voter can be named `vote` or `options`, in any case.
 - "Spacing" is the kind and number of spaces between words, so "Li An" and "Lian" are two names.
   "Case" follows Unicode's default rules, so "Işık" and "IŞIK" are two. Look-alike letters differ too.
+- Any numeral can begin a name as a digit does, such as `〇` or the Ethiopic `፲`. A letter that's newer
+  than Python's Unicode tables can't. Python 3.11 has those of Unicode 14.
 - A line that only looks like a comment, or shows no name, because of invisible characters is a
   mistake.
 - `simulate` prints only the changed votes, each with its ballots in the form of a saved vote.

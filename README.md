@@ -36,6 +36,8 @@ line, even in a replaced ballot.
 
 - A name can't hold a comma. Each person needs a line.
 - It can't hold `(sent` followed by a space. The date goes at the end. `Ann (Sentry)` is a name.
+- It must begin with a letter or digit of any script, or with `@`, and can't be just `result`, `winner`
+  or `absent`. A note or a struck-out ballot begins with `#`.
 
 ### Sending a new ballot
     ann: meson > cmake (sent 2027-01-04)

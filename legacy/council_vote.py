@@ -21,6 +21,7 @@ from datetime import date
 KEEP_DISCUSSING = "discuss"
 
 _HEADINGS = ("vote", "options")
+_FOOTERS = ("result", "winner", "absent")
 
 # The marks and letters that Unicode lists as "default ignorable", such as variation selectors.
 _SHAPELESS = re.compile(
@@ -130,10 +131,13 @@ def check_voters_name(line, name, key):
     """
     if "(sent " in key:
         advice = ": the date goes at the end of a ballot"
+    elif not (key[:1].isalnum() or key.startswith("@")):
+        advice = ': a note begins with "#", and a name with a letter, a digit or "@"'
+    elif key in _FOOTERS:
+        advice = ': a note begins with "#"'
     elif "," in key:
         advice = ": it holds a comma, and each person needs a line"
-    # Invisible characters can make a line look like a comment, or like a ballot with no name.
-    elif not key or key.startswith("#") or key in _HEADINGS or ":" in name:
+    elif key in _HEADINGS or ":" in name:
         advice = ""
     else:
         return

@@ -13,6 +13,7 @@ sys.path.insert(0, str(Path(__file__).resolve().parent.parent / "legacy"))
 from council_vote import Ballot, BallotError, Vote, parse, tally
 
 HEADING = "vote: Test\noptions: a, b\n"
+HOW_TO_BEGIN = 'a note begins with "#", and a name with a letter, a digit or "@"'
 
 # What an editor may show as the end of a line, besides LF.
 LINE_BREAKS = "\r\v\f\x1c\x1d\x1e\x85\u2028\u2029"
@@ -82,7 +83,7 @@ class Parsing(unittest.TestCase):
         # Each file began with a byte-order mark.
         self.assertEqual(
             mistake_in(f"\ufeff{HEADING}ann: a\n\ufeff# bo: b"),
-            "line 4: '\\ufeff# bo' isn't a voter's name",
+            f"line 4: '\\ufeff# bo' isn't a voter's name: {HOW_TO_BEGIN}",
         )
 
     def test_discussing_is_always_an_option(self):
@@ -184,7 +185,8 @@ class Names(unittest.TestCase):
         for char in INVISIBLE:
             for voter in (char, f"{char} {char}", f"{char}#bo", f"{char} # Late"):
                 self.assertEqual(
-                    mistake_in(f"{HEADING}{voter}: a"), f"line 3: {voter!r} isn't a voter's name"
+                    mistake_in(f"{HEADING}{voter}: a"),
+                    f"line 3: {voter!r} isn't a voter's name: {HOW_TO_BEGIN}",
                 )
 
     def test_no_invisible_character_makes_a_new_option(self):

@@ -16,6 +16,7 @@ from council_vote import BallotError
 
 MEMBERS = "member: ann\nmember: bo\n"
 HEADING = "vote: Test\noptions: a, b, discuss\n"
+HOW_TO_BEGIN = 'a note begins with "#", and a name with a letter, a digit or "@"'
 
 
 def mistake_in(text, parser=parse):
@@ -56,12 +57,12 @@ class Parsing(unittest.TestCase):
             (HEADING, f"line 1: {label}"),
             ("chair: cy\nmembre: cy\n" + MEMBERS, f"line 2: {label}"),
             (MEMBERS + "# New\rmember: cy", "line 3: a line must end with LF or CR LF"),
-            (MEMBERS + "member:", "line 3: '' isn't a voter's name"),
+            (MEMBERS + "member:", f"line 3: '' isn't a voter's name: {HOW_TO_BEGIN}"),
             (MEMBERS + "member: cy: a", "line 3: 'cy: a' isn't a voter's name"),
             (MEMBERS + "member: ANN", "line 3: 'ANN' is listed twice"),
             (MEMBERS + "quorum: 1\nquorum: 1", 'line 4: a file has only one "quorum:" line'),
             (MEMBERS + "chair: bo\nchair: bo", 'line 4: a file has only one "chair:" line'),
-            (MEMBERS + "chair:", "line 3: '' isn't a voter's name"),
+            (MEMBERS + "chair:", f"line 3: '' isn't a voter's name: {HOW_TO_BEGIN}"),
             ("chair: cy\nquorum: 3\n" + MEMBERS, "line 1: 'cy' isn't a member"),
             ("quorum: 3\nchair: cy\n" + MEMBERS, "line 1: the quorum must be from 1 to 2"),
             (MEMBERS + "needs: a 2/3\nneeds: a 2/3", "line 4: 'a' has only one \"needs:\" line"),
