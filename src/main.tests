@@ -770,3 +770,51 @@ test "a note or a struck-out ballot can't break a tie" with scenarios {
     expect run_on("recount", vote) == CommandResult { ..refusal, stdout: totals }
   })
 }
+
+test "an invisible character can't make a second voter, or a ballot of a comment" with scenarios {
+  mark = each("\u{2065}", "\u{fff0}", "\u{e0080}", "\u{2800}")
+  (name, mistake) =
+    each(("ann{mark}", Text("has already voted")), ("{mark}# bo", not_a_note), (mark, not_a_note))
+  with_tool(() => {
+    run = run_on("tally", "vote: Which one?\noptions: a, b\nann: a\n{name}: a\nbo: b\n")
+    expect run.exit_code == 1 and run.stdout == ""
+    expect run.stderr.starts_with("council: x.vote:4: ") and run.stderr.contains(mistake)
+  })
+}
+
+test "unusual names count, and one that's retyped with invisible characters counts once"
+    with scenarios {
+  vote = """
+    vote: Which one?
+    options: a, b
+    @cy: a
+    Ann (Sentry): a
+    李: b
+    7of9: b
+    Jo Winner:
+    Bo Li: a (sent 2027-01-04)
+    Bo\u{2800}Li\u{e0080}: b (sent 2027-01-06)
+    """
+  expected = """
+    Which one? (6 ballots, and 1 replaced)
+    Winner: b
+
+    Ballots that put the row above the column:
+               a  b  discuss
+      a        -  2        2
+      b        3  -        3
+      discuss  0  0        -
+
+    b outranks a:
+      strength 3: b beats a 3-2
+      no chain leads from a to b
+
+    b outranks discuss:
+      strength 3: b beats discuss 3-0
+      no chain leads from discuss to b
+
+    """
+  with_tool(() => {
+    expect run_on("tally", vote) == CommandResult { stdout: expected }
+  })
+}
