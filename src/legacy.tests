@@ -1,5 +1,6 @@
 import sim
 import tasks
+import unicode
 import ./meeting { Fraction, Rules }
 import ./samples { Sheets, saved_text, vote_from }
 import ./vote { Ballot }
@@ -104,4 +105,44 @@ test mistake_in {
 test "any rules are parsed, or else refused" (text: Text) {
   label = each("", "member: ", "quorum: ", "chair: ", "needs: ", "needs: a 2/")
   if mistake_in("{label}{text}", "ann: a") is some(mistake) { expect mistake.starts_with("rules:") }
+}
+
+// These come from Stet's own Unicode tables, which the Python code doesn't share.
+fn characters_where(is_wanted: fn(Char) -> Bool) -> List<Char> {
+  var found = List<Char>()
+  for code in 0..0x110000 {
+    if Char.of(u32(code)) is some(mark) and is_wanted(mark) { found.push(mark) }
+  }
+
+  found
+}
+
+test "nothing that Unicode says to ignore makes a second voter, member or option" {
+  marks = characters_where(mark => unicode.is_default_ignorable(mark))
+  expect marks.size >= 4174
+
+  for mark in marks {
+    for name in ["{mark}ann", "a{mark}nn", "ann{mark}"] {
+      expect Legacy.parse("vote: Test\noptions: a\nann: a\n{name}: a") fails Mistake { line: 4, .. }
+      expect mistake_in("member: {name}", "") is some(mistake) and mistake.ends_with("listed twice")
+      expect mistake_in("chair: {name}", "{name}: a") is none
+      expect Legacy.parse("vote: Test\noptions: ann, {name}") fails Mistake { line: 2, .. }
+    }
+  }
+}
+
+test "an unassigned character beside those still makes a different name" {
+  marks = characters_where(mark => {
+    unicode.category(mark) is :unassigned
+      and not unicode.is_default_ignorable(mark)
+      and [Int(mark) - 1, Int(mark) + 1].any(
+        code => Char.of(u32(code)) is some(next) and unicode.is_default_ignorable(next)
+      )
+  })
+
+  expect not marks.is_empty()
+
+  for mark in marks {
+    expect Legacy.parse("vote: Test\noptions: a\nann: a\nann{mark}: a").ballots.size == 2
+  }
 }

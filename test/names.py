@@ -22,8 +22,8 @@ PEOPLE = [
 ]
 CHARACTERS = list(map(chr, range(sys.maxunicode + 1)))
 
-SPACES = ["  ", "\t", "\u00a0", "\u3000"]
-INVISIBLE = ["\x00", "\u00ad", "\u200b", "\u3164", "\ufe0f"]
+SPACES = ["  ", "\t", "\u00a0", "\u3000", "\u2800"]
+INVISIBLE = ["\x00", "\u00ad", "\u200b", "\u3164", "\ufe0f", "\u2065", "\ufff0", "\U000e0080"]
 
 
 def retypings(text):
@@ -115,6 +115,12 @@ class Names(unittest.TestCase):
             f"vote: Test\noptions: {', '.join(options)}\nann: {' = '.join(options)}", ["ann"]
         )
         self.assertEqual(vote.ballots, [("ann", [options])])
+
+    def test_no_kind_of_space_is_part_of_an_option(self):
+        for space in SPACES:
+            for options in (f"a{space}b", f"a, a{space}", f"a, {space}a", f"a, {space}"):
+                mistake = mistake_in(council_vote.parse, f"vote: Test\noptions: {options}")
+                self.assertRegex(str(mistake), "^line 2: ", ascii(options))
 
 
 unittest.main()
