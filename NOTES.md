@@ -27,6 +27,7 @@ The rules about winners speak of the tally, and not of what `decide` adopts.
 14. Nothing is adopted from a vote that didn't list `discuss`.
 15. A name that breaks the rules under "Names" in README.md never counts as a voter or a member, in
     any command.
+16. Invisible characters never make a second voter, member or option.
 
 ## Other rules
 - A victory's opponents don't weaken it: 5-4 is stronger than 4-0, and 4-2 is no stronger than 4-3.

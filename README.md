@@ -39,6 +39,9 @@ line, even in a replaced ballot.
 - It must begin with a letter or digit of any script, or with `@`, and can't be just `result`, `winner`
   or `absent`. A note or a struck-out ballot begins with `#`.
 
+Comparing names ignores every character that Unicode lists as default ignorable, assigned or not. The
+blank Braille cell, U+2800, counts as a space in a name, and an option can't hold it.
+
 ### Sending a new ballot
     ann: meson > cmake (sent 2027-01-04)
     bo: cmake

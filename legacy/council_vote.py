@@ -23,10 +23,15 @@ KEEP_DISCUSSING = "discuss"
 _HEADINGS = ("vote", "options")
 _FOOTERS = ("result", "winner", "absent")
 
-# The marks and letters that Unicode lists as "default ignorable", such as variation selectors.
-_SHAPELESS = re.compile(
-    "[\u034f\u115f\u1160\u17b4\u17b5\u180b-\u180f\u3164\ufe00-\ufe0f\uffa0\U000e0100-\U000e01ef]"
+# Unicode's Default_Ignorable_Code_Point property, which unicodedata lacks. Most aren't assigned.
+_IGNORABLE = re.compile(
+    "[\u00ad\u034f\u061c\u115f\u1160\u17b4\u17b5\u180b-\u180f\u200b-\u200f\u202a-\u202e"
+    "\u2060-\u206f\u3164\ufe00-\ufe0f\ufeff\uffa0\ufff0-\ufff8\U0001bca0-\U0001bca3"
+    "\U0001d173-\U0001d17a\U000e0000-\U000e0fff]"
 )
+
+# It looks like a space, but Unicode counts it as a symbol.
+_BRAILLE_BLANK = "\u2800"
 
 # `ballots` has the one that counts for each voter, and `replaced` is how many others there were.
 Vote = namedtuple("Vote", "title options ballots replaced", defaults=[0])
@@ -174,6 +179,7 @@ def name_key(name):
     """Names that differ only in case, spacing or how an accent was typed have the same key."""
     if not (name.isascii() and name.isprintable()):
         name = "".join(char for char in name if not _is_invisible(char))
+        name = name.replace(_BRAILLE_BLANK, " ")
     # Accents are taken apart first, since some letters have a one-piece form in only one case.
     folded = unicodedata.normalize("NFKD", name).casefold()
     return " ".join(folded.split())
@@ -182,14 +188,15 @@ def name_key(name):
 def _is_invisible(char):
     if unicodedata.category(char) in ("Cc", "Cf"):  # Such as NUL, or a zero-width space
         return not char.isspace()
-    return _SHAPELESS.match(char) is not None
+    return _IGNORABLE.match(char) is not None
 
 
 def _parse_options(line, text):
     options, keys = [], set()
     for name in (part.strip() for part in text.split(",")):
         key = name_key(name)
-        if not key or not name.isprintable() or any(mark in name for mark in " >="):
+        is_word = name.isprintable() and " " not in name and _BRAILLE_BLANK not in name
+        if not key or not is_word or ">" in name or "=" in name:
             raise BallotError(line, f'{name!r} must be one word, without ">" or "="')
         if key in keys:
             raise BallotError(line, f"{name!r} is listed twice")
