@@ -1,10 +1,6 @@
 # Notes
 
 ## Open questions
-- **Which ballot counts if a voter sent different ones on their last day?** The dates can't say, and
-  ballots aren't always filed in order. Going by the file's order would break rules 2 and 11, and any
-  other pick might count a replaced ballot. So for now the file is refused, until one of them is
-  commented out or the voter sends a later one. Would you like a time of day in the form?
 - **Should other scripts' commas be refused in a name too?** For now a comma is `,` and what compares
   alike with it, such as the full-width `，`. So names that are joined by `、` or `،` count as one.
 
@@ -42,14 +38,19 @@ The rules about winners speak of the tally, and not of what `decide` adopts.
 - One mistake refuses the whole file, so no ballot is dropped silently. Mistakes include an unknown
   option, an option that's ranked twice, a second ballot from a voter unless both are dated, and any
   line that runs on past a line break other than LF or CR LF.
-- `recount` goes on past a refused file, and says below its totals how many it left out.
+- `recount` goes on past a refused file, and says below its totals how many it left out. A vote that's
+  named twice is recounted twice.
 - An option's name is one word, without `>`, `=`, a comma or a character that can't be printed, and
   ballots must spell it exactly.
 - Two options, or two voters, can't have names that differ only in case, spacing, invisible
   characters or how an accent was typed. No voter can be named `vote` or `options`, in any case.
 - "Spacing" is the kind and number of spaces between words, so "Li An" and "Lian" are two names.
-  "Case" follows Unicode's default rules, so "Işık" and "IŞIK" are two. Look-alike letters differ too.
-- Any numeral can begin a name as a digit does, such as `〇` or the Ethiopic `፲`. A letter that's newer
+  "Case" follows Unicode's default rules, so "Işık" and "IŞIK" are two, and "Weiß" and "Weiss" are one.
+- Look-alikes are one name if Unicode has them as forms of the same character (NFKD), as in "Li²" and
+  "Li2", or full-width letters. Others differ, such as a Latin and a Cyrillic "a", or `'` and `’`.
+- Invisible characters are the default ignorable ones, and the control and format characters that
+  aren't white space.
+- A numeral can begin a name as a digit does, such as `〇` or the Ethiopic `፲`. A letter that's newer
   than Python's Unicode tables can't. Python 3.11 has those of Unicode 14.
 - A line that only looks like a comment, or shows no name, because of invisible characters is a
   mistake.
@@ -85,5 +86,6 @@ The rules about winners speak of the tally, and not of what `decide` adopts.
 - The rules' labels are in lower case, and `needs` must spell its proposal exactly. Numbers are plain
   digits, and a fraction has no spaces. The report doesn't reduce it, so 4/6 stays 4/6.
 - Only one mistake is reported. The search goes through the rules' lines, then the quorum and the
-  chair against the members, then the vote, and then `needs` against its proposals. If there's no
-  member, the mistake is on the rules' last line.
+  chair against the members, then the vote, and then `needs` against its proposals. The chair's name
+  is judged with the chair, and a missing `discuss` before any ballot. If there's no member, the
+  mistake is on the rules' last line.

@@ -113,6 +113,14 @@ proposals pass, their chains follow. Every decision exits with 0.
     Casting vote: ann prefers bsd
     Decision: adopt bsd
 
+## What it can't catch
+- Without a list of members, a misspelt name or another label, such as `Outcome: a`, counts as a
+  voter. Only `decide` has such a list.
+- Two people whose names compare alike count as one, as `Weiß` and `Weiss` do, or `Li²` and `Li2`.
+- A future date is allowed, so a mistyped future year outlasts later ballots.
+- Only `discuss` means keeping on discussing, whatever else is listed. An option such as
+  `further-discussion` is a proposal like any other.
+
 ## How sure it is
 The proofs start once the files are read and each voter's last ballot is picked, and they stop short
 of printing. So **no proof says that a vote or its rules were read rightly, or that each voter counts
@@ -151,7 +159,7 @@ once.** Nor does one say that a command always finishes.
   that's adopted.
 
 **Checked on every call,** so that the program stops if one fails:
-- A vote has `discuss`, and no option twice.
+- A vote has `discuss`, listed or added, and no option twice.
 - The old module's counts have a row for each option, and its winner is the first leader by those counts.
 - The search for a chain finds one where there is one.
 - In `decide` alone, nobody is a member twice, each ballot that counts is from a different member, and
@@ -163,6 +171,9 @@ These checks compare names letter for letter, so they wouldn't notice both `ann`
 - Reading a vote or its rules, with the lines in any order. The Python in legacy/ does that.
 - Telling whether two names are the same person's, matching voters and the chair to members, and
   matching each `needs` to its proposal.
+- That `decide` refuses a vote that doesn't list `discuss`.
+- The rules under "Names". Each is tried on voters, members and the chair, with the name retyped in
+  many ways. Every default ignorable character is tried too, from Stet's own Unicode tables.
 - Reading dates, and keeping only each voter's last ballot. That's compared with a plain model on
   every file of up to four ballots from two voters, two rankings and three days or none. So is each
   command's output, on 120 shuffled votes.

@@ -94,3 +94,7 @@ Each exits with 0 and no warning. The votes have `options: a, b`. The numbers go
     pointed out?
 
 Case 5 above was an open question until the ticket for `decide` settled it as the program behaves.
+
+The ticket "Five ways to a wrong result with no warning" has since had the bug and cases 4, 8 and 10
+fixed, along with the date in case 2. It settled the rest of case 2, and cases 1, 3, 7, 9 and 11, as the
+program behaves.
