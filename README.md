@@ -58,9 +58,10 @@ If a voter sent different ballots on their last day, the dates can't say which c
 refused. Put a `#` before the one that came first, or have them send a new one on a later day.
 
 ## Reading a recount
-A victory is as strong as the number of ballots on its winning side, and a chain of victories is as
-strong as its weakest. One option *outranks* another if its strongest chain to it is stronger than
-any chain back. The winners are the options that nothing outranks.
+A victory is as strong as the number of ballots on its winning side, whatever the other side has, so
+5-4 is stronger than 4-0. A chain of victories is as strong as its weakest. One option *outranks*
+another if its strongest chain to it is stronger than any chain back. The winners are the options that
+nothing outranks.
 
     votes/forge.vote: Where should the code live? (7 ballots)
       Changed: from sourcehut to forgejo
@@ -117,6 +118,10 @@ proposals pass, their chains follow. Every decision exits with 0.
 - Without a list of members, a misspelt name or another label, such as `Outcome: a`, counts as a
   voter. Only `decide` has such a list.
 - Two people whose names compare alike count as one, as `Weiß` and `Weiss` do, or `Li²` and `Li2`.
+- Only `,` and what compares alike with it, such as `，`, is a comma. Several people who are joined in
+  another way, such as by `、`, `،` or `and`, count as one.
+- A ballot can go missing unnoticed. `#1: a` is a comment, and a file that's cut short may still read
+  as a vote.
 - A future date is allowed, so a mistyped future year outlasts later ballots.
 - Only `discuss` means keeping on discussing, whatever else is listed. An option such as
   `further-discussion` is a proposal like any other.
