@@ -173,7 +173,7 @@ once.** Nor does one say that a command always finishes.
 These checks compare names letter for letter, so they wouldn't notice both `ann` and `ANN`.
 
 **Only tested:**
-- Reading a vote or its rules, with the lines in any order. The Python in legacy/ does that.
+- Reading a vote or its rules, with the lines in any order. The Python in reading/ does that.
 - Telling whether two names are the same person's, matching voters and the chair to members, and
   matching each `needs` to its proposal.
 - That `decide` refuses a vote that doesn't list `discuss`.

@@ -1,2 +1,2 @@
-# The old module needs only Python's standard library.
-# files: legacy/council_vote.py legacy/council_rules.py
+# reading/ reads votes and rules, and legacy/ has the old tally. Both need only the standard library.
+# files: reading legacy/council_vote.py

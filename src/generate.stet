@@ -1,5 +1,4 @@
-// Makes up votes. They're written as saved votes, so that the old module parses them like any
-// other.
+// Makes up votes. They're written as saved votes, so that they're read like any other.
 import random
 import ./vote { keep_discussing }
 

@@ -2,12 +2,7 @@ import ./legacy { Legacy }
 
 type Few = Int where 0 <= it <= 12
 
-test "the old module reads any generated vote" (
-  proposals: Few,
-  voters: Few,
-  seed: Int,
-  number: Int,
-) {
+test "any generated vote can be read" (proposals: Few, voters: Few, seed: Int, number: Int) {
   parsed = Legacy.parse(vote_text(Council { proposals, voters }, seed, number))
   expect parsed.options.size == proposals + 1 and parsed.ballots.size == voters
 }

@@ -1,27 +1,28 @@
-"""The Python side of legacy.stet, which calls the modules in legacy/ and converts their types."""
+"""The Python side of legacy.stet, which calls reading/ and legacy/ and converts their types."""
 
 from contextlib import contextmanager
 
-import council_rules
 import council_vote
+from reading import rules_file, vote_file
+from reading.lines import LineError
 from stet import Ballot, Fraction, Grid, Meeting, MeetingMistake, Mistake, OldResult, Rules, Vote
 
 
 def parse(text: str) -> Vote:
     try:
-        vote = council_vote.parse(text)
-    except council_vote.BallotError as error:
+        vote = vote_file.parse(text)
+    except LineError as error:
         raise Mistake(error.line, error.message) from error
     return _converted(vote)
 
 
 def parse_meeting(rules_text: str, vote_text: str) -> Meeting:
     with _failing_as(MeetingMistake.in_rules):
-        rules = council_rules.parse(rules_text)
+        rules = rules_file.parse(rules_text)
     with _failing_as(MeetingMistake.in_vote):
-        vote = council_vote.parse(vote_text, rules.members)
+        vote = vote_file.parse(vote_text, rules.members)
     with _failing_as(MeetingMistake.in_rules):
-        council_rules.check_needs(rules, vote.options)
+        rules_file.check_needs(rules, vote.options)
 
     needs = {name: Fraction(need.numerator, need.denominator) for name, need in rules.needs.items()}
     return Meeting(Rules(rules.members, rules.quorum, rules.chair, needs), _converted(vote))
@@ -41,5 +42,5 @@ def _converted(vote):
 def _failing_as(case):
     try:
         yield
-    except council_vote.BallotError as error:
+    except LineError as error:
         raise case(Mistake(error.line, error.message)) from error

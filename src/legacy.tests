@@ -5,7 +5,7 @@ import ./meeting { Fraction, Rules }
 import ./samples { Sheets, saved_text, vote_from }
 import ./vote { Ballot }
 
-test "a vote is parsed by the old module" {
+test "a vote is parsed by the Python in reading/" {
   expect Legacy.parse("vote: Café?\noptions: a, b\nann: b > a = discuss\nbo:\n") == Vote {
     title: "Café?",
     options: ["a", "b", "discuss"],

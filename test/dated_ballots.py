@@ -8,9 +8,12 @@ from itertools import permutations, product
 from pathlib import Path
 
 sys.dont_write_bytecode = True
-sys.path.insert(0, str(Path(__file__).resolve().parent.parent / "legacy"))
+ROOT = Path(__file__).resolve().parent.parent
+sys.path[:0] = [str(ROOT), str(ROOT / "legacy")]
 
-from council_vote import Ballot, BallotError, parse, tally
+from council_vote import tally
+from reading.lines import LineError
+from reading.vote_file import Ballot, parse
 
 HEADING = "vote: Test\noptions: a, b\n"
 
@@ -19,7 +22,7 @@ def outcome(*lines, heading=HEADING):
     """Returns the ballots that count, or why the file is refused."""
     try:
         return parse(heading + "\n".join(lines)).ballots
-    except BallotError as error:
+    except LineError as error:
         return str(error)
 
 
@@ -155,7 +158,7 @@ class Replacing(unittest.TestCase):
             try:
                 vote = parse(text)
                 found = sorted(vote.ballots), vote.replaced
-            except BallotError as error:
+            except LineError as error:
                 found = error.line
             self.assertEqual(found, model(filed), text)
 

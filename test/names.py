@@ -9,11 +9,12 @@ from string import punctuation
 from unicodedata import category, normalize
 
 sys.dont_write_bytecode = True
-sys.path.insert(0, str(Path(__file__).resolve().parent.parent / "legacy"))
+ROOT = Path(__file__).resolve().parent.parent
+sys.path[:0] = [str(ROOT), str(ROOT / "legacy")]
 
-import council_rules
-import council_vote
-from council_vote import BallotError
+from reading import rules_file, vote_file
+from reading.lines import LineError
+from reading.names import name_key
 
 HEADING = "vote: Test\noptions: a, b, discuss\n"
 PEOPLE = [
@@ -40,19 +41,19 @@ def mistakes_with(name):
     """Puts the name on line 3, in each place that takes one. Returns each mistake, or None."""
     replaced = f"{HEADING}{name}: a (sent 2027-01-04)\n{name}: b (sent 2027-01-06)"
     return [
-        mistake_in(council_vote.parse, f"{HEADING}{name}: a"),
-        mistake_in(council_vote.parse, f"{HEADING}{name}:"),
-        mistake_in(council_vote.parse, replaced),
-        mistake_in(council_vote.parse, f"{HEADING}{name}: a", [name]),
-        mistake_in(council_rules.parse, f"member: zed\n\nmember: {name}"),
-        mistake_in(council_rules.parse, f"member: zed\n\nchair: {name}"),
+        mistake_in(vote_file.parse, f"{HEADING}{name}: a"),
+        mistake_in(vote_file.parse, f"{HEADING}{name}:"),
+        mistake_in(vote_file.parse, replaced),
+        mistake_in(vote_file.parse, f"{HEADING}{name}: a", [name]),
+        mistake_in(rules_file.parse, f"member: zed\n\nmember: {name}"),
+        mistake_in(rules_file.parse, f"member: zed\n\nchair: {name}"),
     ]
 
 
 def mistake_in(parser, *arguments):
     try:
         parser(*arguments)
-    except BallotError as error:
+    except LineError as error:
         return str(error)
     return None
 
@@ -66,8 +67,8 @@ class Names(unittest.TestCase):
     def test_one_person_can_vote_be_a_member_and_chair(self):
         for name in PEOPLE:
             for typed in retypings(name):
-                rules = council_rules.parse(f"member: {name}\nchair: {typed}")
-                vote = council_vote.parse(f"{HEADING}{typed}: a", rules.members)
+                rules = rules_file.parse(f"member: {name}\nchair: {typed}")
+                vote = vote_file.parse(f"{HEADING}{typed}: a", rules.members)
                 self.assertEqual((rules.chair, vote.ballots), (name, [(name, [["a"]])]))
 
     def test_a_list_of_people_never_counts_as_one(self):
@@ -81,10 +82,10 @@ class Names(unittest.TestCase):
             first, ballot = f"{HEADING}{name}: a (sent 2027-01-04)\n", f"{name}: b > a "
             for at in range(len(ballot) + 1):
                 text = first + ballot[:at] + date + ballot[at:]
-                if mistake := mistake_in(council_vote.parse, text):
+                if mistake := mistake_in(vote_file.parse, text):
                     self.assertRegex(mistake, "^line 4: ")
                 else:
-                    self.assertEqual(council_vote.parse(text).ballots, [(name, [["b"], ["a"]])])
+                    self.assertEqual(vote_file.parse(text).ballots, [(name, [["b"], ["a"]])])
 
     def test_a_date_is_never_part_of_a_name(self):
         dates = ["(sent 2027-01-06)", "(sent 2027-01-06", "(sent Jan 6, 2027)", "(sent late)"]
@@ -94,8 +95,8 @@ class Names(unittest.TestCase):
     def test_a_name_begins_with_a_letter_or_a_digit_of_any_script_or_an_at_sign(self):
         # Those that compare as something else are left to `retypings`.
         for char in CHARACTERS:
-            if char not in "#:" and council_vote.name_key(char) == char:
-                mistake = mistake_in(council_vote.parse, f"{HEADING}{char}ann: a")
+            if char not in "#:" and name_key(char) == char:
+                mistake = mistake_in(vote_file.parse, f"{HEADING}{char}ann: a")
                 is_name = char == "@" or category(char)[0] in "LN"
                 self.assertEqual(mistake is None, is_name, ascii(char))
 
@@ -111,7 +112,7 @@ class Names(unittest.TestCase):
 
     def test_the_rules_for_names_are_not_for_options(self):
         options = ["result", "Winner", "absent", "-a", "//", "(sent", "#1", "discuss"]
-        vote = council_vote.parse(
+        vote = vote_file.parse(
             f"vote: Test\noptions: {', '.join(options)}\nann: {' = '.join(options)}", ["ann"]
         )
         self.assertEqual(vote.ballots, [("ann", [options])])
@@ -119,7 +120,7 @@ class Names(unittest.TestCase):
     def test_no_kind_of_space_is_part_of_an_option(self):
         for space in SPACES:
             for options in (f"a{space}b", f"a, a{space}", f"a, {space}a", f"a, {space}"):
-                mistake = mistake_in(council_vote.parse, f"vote: Test\noptions: {options}")
+                mistake = mistake_in(vote_file.parse, f"vote: Test\noptions: {options}")
                 self.assertRegex(str(mistake), "^line 2: ", ascii(options))
 
 

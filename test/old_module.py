@@ -8,9 +8,12 @@ from pathlib import Path
 from unicodedata import category, name as unicode_name, normalize
 
 sys.dont_write_bytecode = True
-sys.path.insert(0, str(Path(__file__).resolve().parent.parent / "legacy"))
+ROOT = Path(__file__).resolve().parent.parent
+sys.path[:0] = [str(ROOT), str(ROOT / "legacy")]
 
-from council_vote import Ballot, BallotError, Vote, parse, tally
+from council_vote import tally
+from reading.lines import LineError
+from reading.vote_file import Ballot, Vote, parse
 
 HEADING = "vote: Test\noptions: a, b\n"
 HOW_TO_BEGIN = 'a note begins with "#", and a name with a letter, a digit or "@"'
@@ -23,7 +26,7 @@ def mistake_in(text):
     """Returns why the text is refused, or None if it's accepted."""
     try:
         parse(text)
-    except BallotError as error:
+    except LineError as error:
         return str(error)
     return None
 
@@ -124,7 +127,7 @@ class Parsing(unittest.TestCase):
             ("vote: Test\noptions: a, b, a", "line 2: 'a' is listed twice"),
             ("vote: Test\noptions: discuss, discuss", "line 2: 'discuss' is listed twice"),
         ]:
-            with self.subTest(text), self.assertRaises(BallotError) as caught:
+            with self.subTest(text), self.assertRaises(LineError) as caught:
                 parse(text)
             self.assertEqual(str(caught.exception), expected)
 

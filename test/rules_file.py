@@ -8,11 +8,12 @@ from itertools import permutations, product
 from pathlib import Path
 
 sys.dont_write_bytecode = True
-sys.path.insert(0, str(Path(__file__).resolve().parent.parent / "legacy"))
+ROOT = Path(__file__).resolve().parent.parent
+sys.path[:0] = [str(ROOT), str(ROOT / "legacy")]
 
-import council_vote
-from council_rules import Need, Rules, parse
-from council_vote import BallotError
+from reading import vote_file
+from reading.lines import LineError
+from reading.rules_file import Need, Rules, parse
 
 MEMBERS = "member: ann\nmember: bo\n"
 HEADING = "vote: Test\noptions: a, b, discuss\n"
@@ -23,7 +24,7 @@ def mistake_in(text, parser=parse):
     """Returns why the text is refused, or None if it's accepted."""
     try:
         parser(text)
-    except BallotError as error:
+    except LineError as error:
         return str(error)
     return None
 
@@ -124,8 +125,8 @@ class Names(unittest.TestCase):
     @staticmethod
     def can_all_vote(names):
         text = HEADING + "".join(f"{name}: a\n" for name in names)
-        is_accepted = mistake_in(text, council_vote.parse) is None
-        return is_accepted and len(council_vote.parse(text).ballots) == len(names)
+        is_accepted = mistake_in(text, vote_file.parse) is None
+        return is_accepted and len(vote_file.parse(text).ballots) == len(names)
 
     def test_members_can_be_listed_just_when_they_could_all_vote(self):
         for names in permutations(self.NAMES, 2):
@@ -137,10 +138,10 @@ class Names(unittest.TestCase):
         for member, voter in product(allowed, repeat=2):
             text = f"{HEADING}{voter}: a"
             if self.can_all_vote([member, voter]):
-                mistake = mistake_in(text, lambda text: council_vote.parse(text, [member]))
+                mistake = mistake_in(text, lambda text: vote_file.parse(text, [member]))
                 self.assertEqual(mistake, f"line 3: {voter!r} isn't a member")
             else:
-                self.assertEqual(council_vote.parse(text, [member]).ballots, [(member, [["a"]])])
+                self.assertEqual(vote_file.parse(text, [member]).ballots, [(member, [["a"]])])
 
 
 unittest.main()

@@ -1,6 +1,4 @@
-"""Parses the council's rules. It reads lines and names just as council_vote does.
-
-A rules file has these lines, in any order:
+"""Reads the council's rules, which have these lines, in any order:
 
     member: ann
     member: Bo Li
@@ -12,14 +10,9 @@ A rules file has these lines, in any order:
 import re
 from collections import namedtuple
 
-from council_vote import (
-    KEEP_DISCUSSING,
-    BallotError,
-    check_voters_name,
-    last_line_of,
-    name_key,
-    read_entries,
-)
+from .lines import LineError, last_line_of, read_entries
+from .names import check_voters_name, name_key
+from .vote_file import KEEP_DISCUSSING
 
 MAX_DENOMINATOR = 1000
 
@@ -31,28 +24,28 @@ Need = namedtuple("Need", "line numerator denominator")
 
 
 def parse(text):
-    """Returns the Rules in the text, or raises BallotError for a mistake."""
+    """Returns the Rules in the text, or raises LineError for a mistake."""
     members, needs, settings = {}, {}, {}
     for line, label, value in read_entries(text):
         if label == "member":
             key = _member_key(line, value)
             if key in members:
-                raise BallotError(line, f"{value!r} is listed twice")
+                raise LineError(line, f"{value!r} is listed twice")
             members[key] = value
         elif label == "needs":
             proposal, need = _parse_need(line, value)
             if proposal in needs:
-                raise BallotError(line, f'{proposal!r} has only one "needs:" line')
+                raise LineError(line, f'{proposal!r} has only one "needs:" line')
             needs[proposal] = need
         elif label in ("quorum", "chair"):
             if label in settings:
-                raise BallotError(line, f'a file has only one "{label}:" line')
+                raise LineError(line, f'a file has only one "{label}:" line')
             settings[label] = line, value
         else:
-            raise BallotError(line, 'expected "member:", "quorum:", "chair:" or "needs:"')
+            raise LineError(line, 'expected "member:", "quorum:", "chair:" or "needs:"')
 
     if not members:
-        raise BallotError(last_line_of(text), 'expected "member: NAME"')
+        raise LineError(last_line_of(text), 'expected "member: NAME"')
 
     # These depend on the members, who may be listed after them.
     quorum = chair = None
@@ -60,19 +53,19 @@ def parse(text):
         if label == "quorum":
             quorum = _number_up_to(len(members), value)
             if quorum is None:
-                raise BallotError(line, f"the quorum must be from 1 to {len(members)}")
+                raise LineError(line, f"the quorum must be from 1 to {len(members)}")
         else:
             chair = members.get(_member_key(line, value))
             if chair is None:
-                raise BallotError(line, f"{value!r} isn't a member")
+                raise LineError(line, f"{value!r} isn't a member")
     return Rules(list(members.values()), quorum, chair, needs)
 
 
 def check_needs(rules, options):
-    """Raises BallotError, with a line of the rules, if they name a proposal that isn't listed."""
+    """Raises LineError, with a line of the rules, if they name a proposal that isn't listed."""
     for proposal, need in rules.needs.items():
         if proposal not in options:
-            raise BallotError(need.line, f"{proposal!r} isn't one of the proposals")
+            raise LineError(need.line, f"{proposal!r} isn't one of the proposals")
 
 
 def _member_key(line, name):
@@ -84,16 +77,16 @@ def _member_key(line, name):
 def _parse_need(line, text):
     match = re.fullmatch(r"(\S+)\s+([0-9]+)/([0-9]+)", text)
     if not match:
-        raise BallotError(line, 'expected a proposal and a fraction, as in "needs: amend 2/3"')
+        raise LineError(line, 'expected a proposal and a fraction, as in "needs: amend 2/3"')
     proposal, *terms = match.groups()
     if proposal == KEEP_DISCUSSING:
-        raise BallotError(line, f"{proposal!r} isn't one of the proposals")
+        raise LineError(line, f"{proposal!r} isn't one of the proposals")
 
     numerator, denominator = (_number_up_to(MAX_DENOMINATOR, term) for term in terms)
     if numerator is None or denominator is None:
-        raise BallotError(line, f"a fraction's numbers must be from 1 to {MAX_DENOMINATOR}")
+        raise LineError(line, f"a fraction's numbers must be from 1 to {MAX_DENOMINATOR}")
     if not numerator <= denominator < 2 * numerator:
-        raise BallotError(line, "the fraction must be above 1/2, and at most 1")
+        raise LineError(line, "the fraction must be above 1/2, and at most 1")
     return proposal, Need(line, numerator, denominator)
 
 
