@@ -24,40 +24,45 @@ Vote = namedtuple("Vote", "title options ballots replaced", defaults=[0])
 Ballot = namedtuple("Ballot", "voter ranking")
 
 
-def parse(text, members=None):
+def parse(text):
     """Returns the Vote in the text, or raises LineError for its first mistake.
 
-    A vote that's to be decided comes with a list of members. Then it has to list "discuss", only
-    they may vote, and each voter is spelt as in that list.
-    Ballots that disagree on a voter's last day are reported last, since a later one may follow.
+    Anyone may vote, and "discuss" is added as the last option if it isn't listed.
     """
-    spellings = {name_key(member): member for member in members or []}
+    title, _, options, entries = _read_headings(text)
+    if KEEP_DISCUSSING not in options:
+        options.append(KEEP_DISCUSSING)
+    return _read_ballots(title, options, entries, spelling_of=lambda line, name, key: name)
+
+
+def parse_to_decide(text, members):
+    """Like `parse`, but the vote has to list "discuss", and only the members may vote.
+
+    Each voter is spelt as in the list of members.
+    """
+    title, options_line, options, entries = _read_headings(text)
+    if KEEP_DISCUSSING not in options:
+        # Voters may have ranked another name for it, and left an added one below everything.
+        raise LineError(
+            options_line, "list 'discuss' as an option, since a proposal must beat it to be adopted"
+        )
+
+    spellings = {name_key(member): member for member in members}
+
+    def members_spelling(line, name, key):
+        if key not in spellings:
+            raise LineError(line, f"{name!r} isn't a member")
+        return spellings[key]
+
+    return _read_ballots(title, options, entries, spelling_of=members_spelling)
+
+
+def _read_headings(text):
+    """Returns the title, the options' line number, the options, and the entries that follow."""
     entries, last_line = read_entries(text), last_line_of(text)
     _, title = _heading(entries, "vote", "TITLE", last_line)
     line, listed = _heading(entries, "options", "NAME, NAME", last_line)
-    options = _parse_options(line, listed)
-    if KEEP_DISCUSSING not in options:
-        if members is not None:
-            # Voters may have ranked another name for it, and left an added one below everything.
-            raise LineError(
-                line, "list 'discuss' as an option, since a proposal must beat it to be adopted"
-            )
-        options.append(KEEP_DISCUSSING)
-
-    box, known = BallotBox(options), set(options)
-    for line, voter, value in entries:
-        key = name_key(voter)
-        if key in HEADINGS:
-            raise LineError(line, f'a file has only one "{key}:" line')
-        check_voters_name(line, voter, key)
-        ranking, day = _split_day(line, value)
-        if not box.may_send(key, day):
-            raise LineError(line, f"{voter!r} has already voted")
-        if members is not None and key not in spellings:
-            raise LineError(line, f"{voter!r} isn't a member")
-        ballot = Ballot(spellings.get(key, voter), _parse_ranking(line, ranking, known))
-        box.add(line, key, day, ballot)
-    return Vote(title, options, box.counted(), box.replaced)
+    return title, line, _parse_options(line, listed), entries
 
 
 def _heading(entries, expected, placeholder, last_line):
@@ -81,6 +86,26 @@ def _parse_options(line, text):
         keys.add(key)
         options.append(name)
     return options
+
+
+def _read_ballots(title, options, entries, spelling_of):
+    """Returns the Vote. `spelling_of` gives the name to put on a ballot, or refuses its voter.
+
+    The order of the steps decides which of a line's mistakes is reported. Ballots that disagree on
+    a voter's last day are reported last of all, since a later one may follow.
+    """
+    box, known = BallotBox(options), set(options)
+    for line, name, value in entries:
+        key = name_key(name)
+        if key in HEADINGS:
+            raise LineError(line, f'a file has only one "{key}:" line')
+        check_voters_name(line, name, key)
+        ranking, day = _split_day(line, value)
+        if not box.may_send(key, day):
+            raise LineError(line, f"{name!r} has already voted")
+        voter = spelling_of(line, name, key)
+        box.add(line, key, day, Ballot(voter, _parse_ranking(line, ranking, known)))
+    return Vote(title, options, box.counted(), box.replaced)
 
 
 def _split_day(line, text):

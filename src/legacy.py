@@ -20,7 +20,7 @@ def parse_meeting(rules_text: str, vote_text: str) -> Meeting:
     with _failing_as(MeetingMistake.in_rules):
         rules = rules_file.parse(rules_text)
     with _failing_as(MeetingMistake.in_vote):
-        vote = vote_file.parse(vote_text, rules.members)
+        vote = vote_file.parse_to_decide(vote_text, rules.members)
     with _failing_as(MeetingMistake.in_rules):
         rules_file.check_needs(rules, vote.options)
 

@@ -44,7 +44,7 @@ def mistakes_with(name):
         mistake_in(vote_file.parse, f"{HEADING}{name}: a"),
         mistake_in(vote_file.parse, f"{HEADING}{name}:"),
         mistake_in(vote_file.parse, replaced),
-        mistake_in(vote_file.parse, f"{HEADING}{name}: a", [name]),
+        mistake_in(vote_file.parse_to_decide, f"{HEADING}{name}: a", [name]),
         mistake_in(rules_file.parse, f"member: zed\n\nmember: {name}"),
         mistake_in(rules_file.parse, f"member: zed\n\nchair: {name}"),
     ]
@@ -68,7 +68,7 @@ class Names(unittest.TestCase):
         for name in PEOPLE:
             for typed in retypings(name):
                 rules = rules_file.parse(f"member: {name}\nchair: {typed}")
-                vote = vote_file.parse(f"{HEADING}{typed}: a", rules.members)
+                vote = vote_file.parse_to_decide(f"{HEADING}{typed}: a", rules.members)
                 self.assertEqual((rules.chair, vote.ballots), (name, [(name, [["a"]])]))
 
     def test_a_list_of_people_never_counts_as_one(self):
@@ -112,7 +112,7 @@ class Names(unittest.TestCase):
 
     def test_the_rules_for_names_are_not_for_options(self):
         options = ["result", "Winner", "absent", "-a", "//", "(sent", "#1", "discuss"]
-        vote = vote_file.parse(
+        vote = vote_file.parse_to_decide(
             f"vote: Test\noptions: {', '.join(options)}\nann: {' = '.join(options)}", ["ann"]
         )
         self.assertEqual(vote.ballots, [("ann", [options])])

@@ -138,10 +138,11 @@ class Names(unittest.TestCase):
         for member, voter in product(allowed, repeat=2):
             text = f"{HEADING}{voter}: a"
             if self.can_all_vote([member, voter]):
-                mistake = mistake_in(text, lambda text: vote_file.parse(text, [member]))
+                mistake = mistake_in(text, lambda text: vote_file.parse_to_decide(text, [member]))
                 self.assertEqual(mistake, f"line 3: {voter!r} isn't a member")
             else:
-                self.assertEqual(vote_file.parse(text, [member]).ballots, [(member, [["a"]])])
+                vote = vote_file.parse_to_decide(text, [member])
+                self.assertEqual(vote.ballots, [(member, [["a"]])])
 
 
 unittest.main()
