@@ -5,7 +5,6 @@ import unicodedata
 
 from .lines import LineError
 
-HEADINGS = ("vote", "options")
 _FOOTERS = ("result", "winner", "absent")
 
 # Unicode's Default_Ignorable_Code_Point property, which unicodedata lacks. Most aren't assigned.
@@ -35,21 +34,22 @@ def _is_invisible(char):
     return _IGNORABLE.match(char) is not None
 
 
-def check_voters_name(line, name, key):
-    """Raises LineError unless a ballot can carry the name.
+def persons_key(line, name):
+    """Returns the name's key, or raises LineError unless it could be one person's name.
 
-    The rules go by the name's key, so that case, spacing and invisible characters hide nothing.
+    The rules go by the key, so that case, spacing and invisible characters hide nothing. A name can
+    break several, and the first one below gives the advice. So "(sent Jan 6, 2027) ann" is told
+    where its date goes, and not how to begin, or that it holds a comma.
     """
+    key = name_key(name)
     if "(sent " in key:
-        advice = ": the date goes at the end of a ballot"
+        advice = "the date goes at the end of a ballot"
     elif not (key[:1].isalnum() or key.startswith("@")):
-        advice = ': a note begins with "#", and a name with a letter, a digit or "@"'
+        advice = 'a note begins with "#", and a name with a letter, a digit or "@"'
     elif key in _FOOTERS:
-        advice = ': a note begins with "#"'
+        advice = 'a note begins with "#"'
     elif "," in key:
-        advice = ": it holds a comma, and each person needs a line"
-    elif key in HEADINGS or ":" in name:
-        advice = ""
+        advice = "it holds a comma, and each person needs a line"
     else:
-        return
-    raise LineError(line, f"{name!r} isn't a voter's name{advice}")
+        return key
+    raise LineError(line, f"{name!r} isn't a voter's name: {advice}")

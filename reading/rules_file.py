@@ -11,8 +11,8 @@ import re
 from collections import namedtuple
 
 from .lines import LineError, last_line_of, read_entries
-from .names import check_voters_name, name_key
-from .vote_file import KEEP_DISCUSSING
+from .names import persons_key
+from .vote_file import HEADINGS, KEEP_DISCUSSING
 
 MAX_DENOMINATOR = 1000
 
@@ -69,8 +69,10 @@ def check_needs(rules, options):
 
 
 def _member_key(line, name):
-    key = name_key(name)
-    check_voters_name(line, name, key)
+    key = persons_key(line, name)
+    # Such a member could never vote, since their line would be a heading, or be cut at the colon.
+    if key in HEADINGS or ":" in name:
+        raise LineError(line, f"{name!r} isn't a voter's name")
     return key
 
 

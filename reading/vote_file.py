@@ -13,9 +13,12 @@ from datetime import date
 
 from .ballot_box import BallotBox
 from .lines import LineError, last_line_of, read_entries
-from .names import BRAILLE_BLANK, HEADINGS, check_voters_name, name_key
+from .names import BRAILLE_BLANK, name_key, persons_key
 
 KEEP_DISCUSSING = "discuss"
+
+# The labels of a vote's first two lines. Any other label is a voter's name.
+HEADINGS = ("vote", "options")
 
 # `ballots` has the one that counts for each voter, and `replaced` is how many others there were.
 Vote = namedtuple("Vote", "title options ballots replaced", defaults=[0])
@@ -96,10 +99,9 @@ def _read_ballots(title, options, entries, spelling_of):
     """
     box, known = BallotBox(options), set(options)
     for line, name, value in entries:
-        key = name_key(name)
+        key = persons_key(line, name)
         if key in HEADINGS:
             raise LineError(line, f'a file has only one "{key}:" line')
-        check_voters_name(line, name, key)
         ranking, day = _split_day(line, value)
         if not box.may_send(key, day):
             raise LineError(line, f"{name!r} has already voted")

@@ -110,6 +110,12 @@ class Names(unittest.TestCase):
         for label in ["result", "winner", "absent"]:
             self.assert_refused(label, 'a note begins with "#"')
 
+    def test_a_name_that_breaks_several_rules_gets_the_advice_of_the_first(self):
+        self.assert_refused("(sent Jan 6, 2027) ann", "the date goes at the end of a ballot$")
+        self.assert_refused("-ann, bo", "and a name with a letter")
+        mistake = mistake_in(rules_file.parse, "member: ann: a, bo")
+        self.assertRegex(mistake, "each person needs a line$")
+
     def test_the_rules_for_names_are_not_for_options(self):
         options = ["result", "Winner", "absent", "-a", "//", "(sent", "#1", "discuss"]
         vote = vote_file.parse_to_decide(
