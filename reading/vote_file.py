@@ -11,7 +11,7 @@ import re
 from collections import namedtuple
 from datetime import date
 
-from .ballot_box import BallotBox
+from .ballot_box import Ballot, BallotBox
 from .lines import LineError, last_line_of, read_entries
 from .names import BRAILLE_BLANK, name_key, persons_key
 
@@ -22,9 +22,6 @@ HEADINGS = ("vote", "options")
 
 # `ballots` has the one that counts for each voter, and `replaced` is how many others there were.
 Vote = namedtuple("Vote", "title options ballots replaced", defaults=[0])
-
-# A ranking is a list of tiers, best first. Each tier lists options that are ranked equal.
-Ballot = namedtuple("Ballot", "voter ranking")
 
 
 def parse(text):
@@ -106,7 +103,7 @@ def _read_ballots(title, options, entries, spelling_of):
         if not box.may_send(key, day):
             raise LineError(line, f"{name!r} has already voted")
         voter = spelling_of(line, name, key)
-        box.add(line, key, day, Ballot(voter, _parse_ranking(line, ranking, known)))
+        box.add(line, key, Ballot(voter, _parse_ranking(line, ranking, known), day))
     return Vote(title, options, box.counted(), box.replaced)
 
 

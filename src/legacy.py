@@ -34,7 +34,7 @@ def tally(vote: Vote) -> OldResult:
 
 
 def _converted(vote):
-    ballots = [Ballot(*ballot) for ballot in vote.ballots]
+    ballots = [Ballot(ballot.voter, ballot.ranking) for ballot in vote.ballots]
     return Vote(vote.title, vote.options, ballots, vote.replaced)
 
 

@@ -4,6 +4,7 @@
 import sys
 import unittest
 from collections import namedtuple
+from datetime import date
 from itertools import permutations, product
 from pathlib import Path
 
@@ -12,10 +13,12 @@ ROOT = Path(__file__).resolve().parent.parent
 sys.path[:0] = [str(ROOT), str(ROOT / "legacy")]
 
 from council_vote import tally
+from reading.ballot_box import Ballot, BallotBox
 from reading.lines import LineError
-from reading.vote_file import Ballot, parse
+from reading.vote_file import parse
 
 HEADING = "vote: Test\noptions: a, b\n"
+JAN_4 = date(2027, 1, 4)
 
 
 def outcome(*lines, heading=HEADING):
@@ -31,12 +34,12 @@ class Dates(unittest.TestCase):
         for space in [" ", "   ", "\t", "\u00a0"]:
             self.assertEqual(
                 outcome(f"ann: b > a{space}(sent 2027-01-04){space}\r"),
-                [Ballot("ann", [["b"], ["a"]])],
+                [Ballot("ann", [["b"], ["a"]], JAN_4)],
             )
 
     def test_a_blank_ballot_needs_no_white_space_before_its_date(self):
         for space in ["", " "]:
-            self.assertEqual(outcome(f"ann:{space}(sent 2027-01-04)"), [Ballot("ann", [])])
+            self.assertEqual(outcome(f"ann:{space}(sent 2027-01-04)"), [Ballot("ann", [], JAN_4)])
 
     def test_the_day_must_be_real(self):
         years = [0, 1, 4, 1900, 2000, 2024, 2027, 9999]
@@ -45,10 +48,11 @@ class Dates(unittest.TestCase):
             lengths = [0, 31, february, 31, 30, 31, 30, 31, 31, 30, 31, 30, 31, 0]
             is_real = year > 0 and 1 <= day <= lengths[month]
             text = f"{year:04}-{month:02}-{day:02}"
-            self.assertEqual(
-                outcome(f"ann: (sent {text})"),
-                [Ballot("ann", [])] if is_real else f"line 3: {text!r} isn't a real day",
-            )
+            if is_real:
+                expected = [Ballot("ann", [], date(year, month, day))]
+            else:
+                expected = f"line 3: {text!r} isn't a real day"
+            self.assertEqual(outcome(f"ann: (sent {text})"), expected)
 
     def test_the_day_has_only_one_form(self):
         for ending in [
@@ -64,27 +68,28 @@ class Dates(unittest.TestCase):
     def test_any_other_way_to_add_a_date_is_a_mistake(self):
         for text in ["a(sent 2027-01-04)", "a\u200b(sent 2027-01-04)"]:
             self.assertEqual(outcome(f"ann: {text}"), 'line 3: expected white space before "(sent"')
-        for date in ["(Sent 2027-01-04)", "(sent\t2027-01-04)", "(sent2027-01-04)", "(2027-01-04)"]:
-            for text in [date, f"a {date}"]:
+        for sent in ["(Sent 2027-01-04)", "(sent\t2027-01-04)", "(sent2027-01-04)", "(2027-01-04)"]:
+            for text in [sent, f"a {sent}"]:
                 self.assertEqual(
                     outcome(f"ann: {text}"), f"line 3: {text!r} isn't one of the options"
                 )
 
-        date = "(sent 2027-01-04)"
+        sent = "(sent 2027-01-04)"
         for text, expected in [
-            (f"a {date} > b", f"'a {date}' isn't one of the options"),
-            (f"a {date} {date}", f"'a {date}' isn't one of the options"),
-            (f"a > {date}", 'expected an option on each side of ">" or "="'),
+            (f"a {sent} > b", f"'a {sent}' isn't one of the options"),
+            (f"a {sent} {sent}", f"'a {sent}' isn't one of the options"),
+            (f"a > {sent}", 'expected an option on each side of ">" or "="'),
         ]:
             self.assertEqual(outcome(f"ann: {text}"), f"line 3: {expected}")
 
     def test_options_that_look_like_parts_of_a_date_can_still_be_ranked(self):
         names = ["(sent", "a(sent", "2027-01-04)", "(sent)", "(sent2027-01-04)"]
         heading = f"vote: Test\noptions: {', '.join(names)}\n"
-        for (a, b), date in product(permutations(names, 2), ["", " (sent 2027-01-04)"]):
+        endings = [("", None), (" (sent 2027-01-04)", JAN_4)]
+        for (a, b), (sent, day) in product(permutations(names, 2), endings):
             for text, ranking in [(a, [[a]]), (f"{a} > {b}", [[a], [b]]), (f"{a} ={b}", [[a, b]])]:
                 self.assertEqual(
-                    outcome(f"ann: {text}{date}", heading=heading), [Ballot("ann", ranking)]
+                    outcome(f"ann: {text}{sent}", heading=heading), [Ballot("ann", ranking, day)]
                 )
 
 
@@ -97,15 +102,16 @@ class Replacing(unittest.TestCase):
         days = ["0001-01-01", "2026-12-31", "2027-01-31", "2027-02-01", "2027-02-02", "9999-12-31"]
         for order in permutations(days, 3):
             lines = [f"ann: {'b' if day == max(order) else 'a > b'} (sent {day})" for day in order]
-            self.assertEqual(outcome(*lines), [Ballot("ann", [["b"]])])
+            last = Ballot("ann", [["b"]], date.fromisoformat(max(order)))
+            self.assertEqual(outcome(*lines), [last])
 
     def test_a_blank_ballot_replaces_a_ranking(self):
         for lines in permutations(["ann: a (sent 2027-01-04)", "ann: (sent 2027-01-05)"]):
-            self.assertEqual(outcome(*lines), [Ballot("ann", [])])
+            self.assertEqual(outcome(*lines), [Ballot("ann", [], date(2027, 1, 5))])
 
     def test_a_retyped_name_is_the_same_voter(self):
         lines = ["Bo  L\u00ed: a (sent 2027-01-04)", "bo li\u0301\u200b: b (sent 2027-01-03)"]
-        self.assertEqual(outcome(*lines), [Ballot("Bo  L\u00ed", [["a"]])])
+        self.assertEqual(outcome(*lines), [Ballot("Bo  L\u00ed", [["a"]], JAN_4)])
 
     def test_each_mistake_is_refused_with_its_line(self):
         a, b = "ann: a (sent 2027-01-04)", "ann: b (sent 2027-01-04)"
@@ -127,6 +133,14 @@ class Replacing(unittest.TestCase):
             with self.subTest(lines):
                 self.assertEqual(outcome(*lines), expected)
 
+    def test_the_box_takes_no_ballot_that_its_voter_may_not_send(self):
+        for first, second in [(None, None), (None, JAN_4), (JAN_4, None)]:
+            box = BallotBox(["a"])
+            box.add(3, "ann", Ballot("ann", [], first))
+            with self.assertRaises(AssertionError):
+                box.add(4, "ann", Ballot("ann", [["a"]], second))
+            self.assertEqual((box.counted(), box.replaced), ([Ballot("ann", [], first)], 0))
+
     def test_ballots_on_the_last_day_are_refused_just_when_a_count_depends_on_which_was_last(self):
         options = ["a", "b", "discuss"]
         rankings = {""} | {
@@ -137,15 +151,16 @@ class Replacing(unittest.TestCase):
         }
 
         def both_counts(text):
-            [(_, tiers)] = outcome(f"ann: {text}")
+            [(_, tiers, _)] = outcome(f"ann: {text}")
             unranked = [name for name in options if not any(name in tier for tier in tiers)]
             return tally(options, [tiers]).counts, tally(options, [tiers + [unranked]]).counts
 
         for pair in product(rankings, repeat=2):
             is_clear = both_counts(pair[0]) == both_counts(pair[1])
+            [first] = outcome(f"ann: {pair[0]}")
             self.assertEqual(
                 outcome(*(f"ann: {text} (sent 2027-01-04)" for text in pair)),
-                outcome(f"ann: {pair[0]}") if is_clear else clash(4),
+                [first._replace(day=JAN_4)] if is_clear else clash(4),
             )
 
     def test_every_file_of_up_to_four_ballots_is_read_as_a_plain_model_reads_it(self):
@@ -187,7 +202,8 @@ def model(filed):
             return line
 
     last = set(filter(is_last, filed))
-    return sorted(Ballot(voter, [[choice]]) for voter, choice, _ in last), len(filed) - len(last)
+    ballots = [Ballot(voter, [[choice]], day and date(2027, 1, day)) for voter, choice, day in last]
+    return sorted(ballots), len(filed) - len(last)
 
 
 unittest.main()

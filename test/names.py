@@ -3,6 +3,7 @@
 
 import sys
 import unittest
+from datetime import date
 from itertools import product
 from pathlib import Path
 from string import punctuation
@@ -13,6 +14,7 @@ ROOT = Path(__file__).resolve().parent.parent
 sys.path[:0] = [str(ROOT), str(ROOT / "legacy")]
 
 from reading import rules_file, vote_file
+from reading.ballot_box import Ballot
 from reading.lines import LineError
 from reading.names import name_key
 
@@ -69,7 +71,7 @@ class Names(unittest.TestCase):
             for typed in retypings(name):
                 rules = rules_file.parse(f"member: {name}\nchair: {typed}")
                 vote = vote_file.parse_to_decide(f"{HEADING}{typed}: a", rules.members)
-                self.assertEqual((rules.chair, vote.ballots), (name, [(name, [["a"]])]))
+                self.assertEqual((rules.chair, vote.ballots), (name, [Ballot(name, [["a"]])]))
 
     def test_a_list_of_people_never_counts_as_one(self):
         commas = [char for char in CHARACTERS if normalize("NFKC", char) == ","]
@@ -78,19 +80,20 @@ class Names(unittest.TestCase):
                 self.assert_refused(listed.format(first, second, comma), "each person needs a line")
 
     def test_a_new_ballot_replaces_the_old_one_or_is_refused_wherever_its_date_is(self):
-        for name, date in product(PEOPLE, retypings("(sent 2027-01-06)")):
+        for name, sent in product(PEOPLE, retypings("(sent 2027-01-06)")):
             first, ballot = f"{HEADING}{name}: a (sent 2027-01-04)\n", f"{name}: b > a "
             for at in range(len(ballot) + 1):
-                text = first + ballot[:at] + date + ballot[at:]
+                text = first + ballot[:at] + sent + ballot[at:]
                 if mistake := mistake_in(vote_file.parse, text):
                     self.assertRegex(mistake, "^line 4: ")
                 else:
-                    self.assertEqual(vote_file.parse(text).ballots, [(name, [["b"], ["a"]])])
+                    last = Ballot(name, [["b"], ["a"]], date(2027, 1, 6))
+                    self.assertEqual(vote_file.parse(text).ballots, [last])
 
     def test_a_date_is_never_part_of_a_name(self):
         dates = ["(sent 2027-01-06)", "(sent 2027-01-06", "(sent Jan 6, 2027)", "(sent late)"]
-        for name, date, place in product(PEOPLE, dates, ["{0} {1}", "{0}{1}", "{1} {0}"]):
-            self.assert_refused(place.format(name, date), "the date goes at the end")
+        for name, sent, place in product(PEOPLE, dates, ["{0} {1}", "{0}{1}", "{1} {0}"]):
+            self.assert_refused(place.format(name, sent), "the date goes at the end")
 
     def test_a_name_begins_with_a_letter_or_a_digit_of_any_script_or_an_at_sign(self):
         # Those that compare as something else are left to `retypings`.
@@ -121,7 +124,7 @@ class Names(unittest.TestCase):
         vote = vote_file.parse_to_decide(
             f"vote: Test\noptions: {', '.join(options)}\nann: {' = '.join(options)}", ["ann"]
         )
-        self.assertEqual(vote.ballots, [("ann", [options])])
+        self.assertEqual(vote.ballots, [Ballot("ann", [options])])
 
     def test_no_kind_of_space_is_part_of_an_option(self):
         for space in SPACES:

@@ -12,8 +12,9 @@ ROOT = Path(__file__).resolve().parent.parent
 sys.path[:0] = [str(ROOT), str(ROOT / "legacy")]
 
 from council_vote import tally
+from reading.ballot_box import Ballot
 from reading.lines import LineError
-from reading.vote_file import Ballot, Vote, parse
+from reading.vote_file import Vote, parse
 
 HEADING = "vote: Test\noptions: a, b\n"
 HOW_TO_BEGIN = 'a note begins with "#", and a name with a letter, a digit or "@"'

@@ -12,6 +12,7 @@ ROOT = Path(__file__).resolve().parent.parent
 sys.path[:0] = [str(ROOT), str(ROOT / "legacy")]
 
 from reading import vote_file
+from reading.ballot_box import Ballot
 from reading.lines import LineError
 from reading.rules_file import Need, Rules, parse
 
@@ -142,7 +143,7 @@ class Names(unittest.TestCase):
                 self.assertEqual(mistake, f"line 3: {voter!r} isn't a member")
             else:
                 vote = vote_file.parse_to_decide(text, [member])
-                self.assertEqual(vote.ballots, [(member, [["a"]])])
+                self.assertEqual(vote.ballots, [Ballot(member, [["a"]])])
 
 
 unittest.main()
