@@ -1,2 +1,2 @@
-# reading/ reads votes and rules, and legacy/ has the old tally. Both need only the standard library.
+# reading/ reads votes and rules, and legacy/ has the old tally. Neither needs another package.
 # files: reading legacy/council_vote.py
