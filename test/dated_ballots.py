@@ -1,45 +1,35 @@
 #!/usr/bin/env python3
 """Tests how a ballot's date is read, and which of a voter's ballots counts."""
 
-import sys
 import unittest
 from collections import namedtuple
 from datetime import date
 from itertools import permutations, product
-from pathlib import Path
 
-sys.dont_write_bytecode = True
-ROOT = Path(__file__).resolve().parent.parent
-sys.path[:0] = [str(ROOT), str(ROOT / "legacy")]
-
+from helpers import HEADING, mistake_in
 from council_vote import tally
 from reading.ballot_box import Ballot, BallotBox
-from reading.lines import LineError
 from reading.vote_file import parse
 
-HEADING = "vote: Test\noptions: a, b\n"
 JAN_4 = date(2027, 1, 4)
 
 
-def outcome(*lines, heading=HEADING):
-    """Returns the ballots that count, or why the file is refused."""
-    try:
-        return parse(heading + "\n".join(lines)).ballots
-    except LineError as error:
-        return str(error)
+def ballots_in(*lines, heading=HEADING):
+    return parse(heading + "\n".join(lines)).ballots
 
 
 class Dates(unittest.TestCase):
     def test_a_date_follows_any_white_space_and_is_no_part_of_the_ranking(self):
         for space in [" ", "   ", "\t", "\u00a0"]:
             self.assertEqual(
-                outcome(f"ann: b > a{space}(sent 2027-01-04){space}\r"),
+                ballots_in(f"ann: b > a{space}(sent 2027-01-04){space}\r"),
                 [Ballot("ann", [["b"], ["a"]], JAN_4)],
             )
 
     def test_a_blank_ballot_needs_no_white_space_before_its_date(self):
         for space in ["", " "]:
-            self.assertEqual(outcome(f"ann:{space}(sent 2027-01-04)"), [Ballot("ann", [], JAN_4)])
+            ballots = ballots_in(f"ann:{space}(sent 2027-01-04)")
+            self.assertEqual(ballots, [Ballot("ann", [], JAN_4)])
 
     def test_the_day_must_be_real(self):
         years = [0, 1, 4, 1900, 2000, 2024, 2027, 9999]
@@ -48,11 +38,12 @@ class Dates(unittest.TestCase):
             lengths = [0, 31, february, 31, 30, 31, 30, 31, 31, 30, 31, 30, 31, 0]
             is_real = year > 0 and 1 <= day <= lengths[month]
             text = f"{year:04}-{month:02}-{day:02}"
+            line = f"ann: (sent {text})"
             if is_real:
-                expected = [Ballot("ann", [], date(year, month, day))]
+                self.assertEqual(ballots_in(line), [Ballot("ann", [], date(year, month, day))])
             else:
-                expected = f"line 3: {text!r} isn't a real day"
-            self.assertEqual(outcome(f"ann: (sent {text})"), expected)
+                mistake = mistake_in(parse, HEADING + line)
+                self.assertEqual(mistake, f"line 3: {text!r} isn't a real day")
 
     def test_the_day_has_only_one_form(self):
         for ending in [
@@ -61,17 +52,21 @@ class Dates(unittest.TestCase):
             *[" 2027-01-04)", "2027-01-04 )", "2027-01-04", "2027-01-04))", "2027-01-04) a"],
         ]:
             self.assertEqual(
-                outcome(f"ann: a (sent {ending}"),
+                mistake_in(parse, f"{HEADING}ann: a (sent {ending}"),
                 'line 3: expected the line to end with "(sent YYYY-MM-DD)"',
             )
 
     def test_any_other_way_to_add_a_date_is_a_mistake(self):
         for text in ["a(sent 2027-01-04)", "a\u200b(sent 2027-01-04)"]:
-            self.assertEqual(outcome(f"ann: {text}"), 'line 3: expected white space before "(sent"')
+            self.assertEqual(
+                mistake_in(parse, f"{HEADING}ann: {text}"),
+                'line 3: expected white space before "(sent"',
+            )
         for sent in ["(Sent 2027-01-04)", "(sent\t2027-01-04)", "(sent2027-01-04)", "(2027-01-04)"]:
             for text in [sent, f"a {sent}"]:
                 self.assertEqual(
-                    outcome(f"ann: {text}"), f"line 3: {text!r} isn't one of the options"
+                    mistake_in(parse, f"{HEADING}ann: {text}"),
+                    f"line 3: {text!r} isn't one of the options",
                 )
 
         sent = "(sent 2027-01-04)"
@@ -80,7 +75,7 @@ class Dates(unittest.TestCase):
             (f"a {sent} {sent}", f"'a {sent}' isn't one of the options"),
             (f"a > {sent}", 'expected an option on each side of ">" or "="'),
         ]:
-            self.assertEqual(outcome(f"ann: {text}"), f"line 3: {expected}")
+            self.assertEqual(mistake_in(parse, f"{HEADING}ann: {text}"), f"line 3: {expected}")
 
     def test_options_that_look_like_parts_of_a_date_can_still_be_ranked(self):
         names = ["(sent", "a(sent", "2027-01-04)", "(sent)", "(sent2027-01-04)"]
@@ -89,7 +84,7 @@ class Dates(unittest.TestCase):
         for (a, b), (sent, day) in product(permutations(names, 2), endings):
             for text, ranking in [(a, [[a]]), (f"{a} > {b}", [[a], [b]]), (f"{a} ={b}", [[a, b]])]:
                 self.assertEqual(
-                    outcome(f"ann: {text}{sent}", heading=heading), [Ballot("ann", ranking, day)]
+                    ballots_in(f"ann: {text}{sent}", heading=heading), [Ballot("ann", ranking, day)]
                 )
 
 
@@ -103,15 +98,15 @@ class Replacing(unittest.TestCase):
         for order in permutations(days, 3):
             lines = [f"ann: {'b' if day == max(order) else 'a > b'} (sent {day})" for day in order]
             last = Ballot("ann", [["b"]], date.fromisoformat(max(order)))
-            self.assertEqual(outcome(*lines), [last])
+            self.assertEqual(ballots_in(*lines), [last])
 
     def test_a_blank_ballot_replaces_a_ranking(self):
         for lines in permutations(["ann: a (sent 2027-01-04)", "ann: (sent 2027-01-05)"]):
-            self.assertEqual(outcome(*lines), [Ballot("ann", [], date(2027, 1, 5))])
+            self.assertEqual(ballots_in(*lines), [Ballot("ann", [], date(2027, 1, 5))])
 
     def test_a_retyped_name_is_the_same_voter(self):
         lines = ["Bo  L\u00ed: a (sent 2027-01-04)", "bo li\u0301\u200b: b (sent 2027-01-03)"]
-        self.assertEqual(outcome(*lines), [Ballot("Bo  L\u00ed", [["a"]], JAN_4)])
+        self.assertEqual(ballots_in(*lines), [Ballot("Bo  L\u00ed", [["a"]], JAN_4)])
 
     def test_each_mistake_is_refused_with_its_line(self):
         a, b = "ann: a (sent 2027-01-04)", "ann: b (sent 2027-01-04)"
@@ -131,7 +126,7 @@ class Replacing(unittest.TestCase):
             ([a, b, "bo: c"], "line 5: 'c' isn't one of the options"),
         ]:
             with self.subTest(lines):
-                self.assertEqual(outcome(*lines), expected)
+                self.assertEqual(mistake_in(parse, HEADING + "\n".join(lines)), expected)
 
     def test_the_box_takes_no_ballot_that_its_voter_may_not_send(self):
         for first, second in [(None, None), (None, JAN_4), (JAN_4, None)]:
@@ -142,7 +137,7 @@ class Replacing(unittest.TestCase):
             self.assertEqual((box.counted(), box.replaced), ([Ballot("ann", [], first)], 0))
 
     def test_ballots_on_the_last_day_are_refused_just_when_a_count_depends_on_which_was_last(self):
-        options = ["a", "b", "discuss"]
+        options, adds_discuss = ["a", "b", "discuss"], "vote: Test\noptions: a, b\n"
         rankings = {""} | {
             "".join(mark + name for mark, name in zip(["", *marks], names))
             for size in (1, 2, 3)
@@ -151,17 +146,17 @@ class Replacing(unittest.TestCase):
         }
 
         def both_counts(text):
-            [(_, tiers, _)] = outcome(f"ann: {text}")
+            [(_, tiers, _)] = ballots_in(f"ann: {text}")
             unranked = [name for name in options if not any(name in tier for tier in tiers)]
             return tally(options, [tiers]).counts, tally(options, [tiers + [unranked]]).counts
 
-        for pair in product(rankings, repeat=2):
-            is_clear = both_counts(pair[0]) == both_counts(pair[1])
-            [first] = outcome(f"ann: {pair[0]}")
-            self.assertEqual(
-                outcome(*(f"ann: {text} (sent 2027-01-04)" for text in pair)),
-                [first._replace(day=JAN_4)] if is_clear else clash(4),
-            )
+        for heading, pair in product([HEADING, adds_discuss], product(rankings, repeat=2)):
+            lines = [f"ann: {text} (sent 2027-01-04)" for text in pair]
+            if both_counts(pair[0]) == both_counts(pair[1]):
+                [first] = ballots_in(f"ann: {pair[0]}")
+                self.assertEqual(ballots_in(*lines, heading=heading), [first._replace(day=JAN_4)])
+            else:
+                self.assertEqual(mistake_in(parse, heading + "\n".join(lines)), clash(4))
 
     def test_every_file_of_up_to_four_ballots_is_read_as_a_plain_model_reads_it(self):
         kinds = [Filed(*kind) for kind in product(["ann", "bo"], ["a", "b"], [None, 1, 2, 3])]
@@ -170,12 +165,12 @@ class Replacing(unittest.TestCase):
                 f"{voter}: {choice}" + (f" (sent 2027-01-0{day})\n" if day else "\n")
                 for voter, choice, day in filed
             )
-            try:
+            expected = model(filed)
+            if isinstance(expected, int):
+                self.assertRegex(str(mistake_in(parse, text)), f"^line {expected}: ", text)
+            else:
                 vote = parse(text)
-                found = sorted(vote.ballots), vote.replaced
-            except LineError as error:
-                found = error.line
-            self.assertEqual(found, model(filed), text)
+                self.assertEqual((sorted(vote.ballots), vote.replaced), expected, text)
 
 
 Filed = namedtuple("Filed", "voter choice day")

@@ -5,20 +5,14 @@ import sys
 import unittest
 from datetime import date
 from itertools import product
-from pathlib import Path
 from string import punctuation
 from unicodedata import category, normalize
 
-sys.dont_write_bytecode = True
-ROOT = Path(__file__).resolve().parent.parent
-sys.path[:0] = [str(ROOT), str(ROOT / "legacy")]
-
+from helpers import HEADING, mistake_in
 from reading import rules_file, vote_file
 from reading.ballot_box import Ballot
-from reading.lines import LineError
 from reading.names import name_key
 
-HEADING = "vote: Test\noptions: a, b, discuss\n"
 PEOPLE = [
     *["ann", "Bo Li", "O'Neil", "@cy", "7of9", "\u674e"],
     *["Ann (Sentry)", "Ann (sent)", "Millicent Sent Lee", "Jo Winner", "results"],
@@ -50,14 +44,6 @@ def mistakes_with(name):
         mistake_in(rules_file.parse, f"member: zed\n\nmember: {name}"),
         mistake_in(rules_file.parse, f"member: zed\n\nchair: {name}"),
     ]
-
-
-def mistake_in(parser, *arguments):
-    try:
-        parser(*arguments)
-    except LineError as error:
-        return str(error)
-    return None
 
 
 class Names(unittest.TestCase):

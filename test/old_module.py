@@ -4,32 +4,15 @@
 import re
 import sys
 import unittest
-from pathlib import Path
 from unicodedata import category, name as unicode_name, normalize
 
-sys.dont_write_bytecode = True
-ROOT = Path(__file__).resolve().parent.parent
-sys.path[:0] = [str(ROOT), str(ROOT / "legacy")]
-
+from helpers import HEADING, HOW_TO_BEGIN, mistake_in
 from council_vote import tally
 from reading.ballot_box import Ballot
-from reading.lines import LineError
 from reading.vote_file import Vote, parse
-
-HEADING = "vote: Test\noptions: a, b\n"
-HOW_TO_BEGIN = 'a note begins with "#", and a name with a letter, a digit or "@"'
 
 # What an editor may show as the end of a line, besides LF.
 LINE_BREAKS = "\r\v\f\x1c\x1d\x1e\x85\u2028\u2029"
-
-
-def mistake_in(text):
-    """Returns why the text is refused, or None if it's accepted."""
-    try:
-        parse(text)
-    except LineError as error:
-        return str(error)
-    return None
 
 
 def is_invisible(char):
@@ -56,19 +39,19 @@ class Parsing(unittest.TestCase):
     def test_a_comment_cannot_hide_a_ballot_that_an_editor_shows_on_its_own_line(self):
         for line_break in LINE_BREAKS:
             self.assertEqual(
-                mistake_in(f"{HEADING}# Late{line_break}ann: a\nbo: b"),
+                mistake_in(parse, f"{HEADING}# Late{line_break}ann: a\nbo: b"),
                 "line 3: a line must end with LF or CR LF",
             )
 
     def test_a_ballot_cannot_run_into_the_next_one(self):
         # The first voter forgot a colon, so read as one line this is a single ballot.
         self.assertEqual(
-            mistake_in(f"{HEADING}ann\rbo: a"), "line 3: a line must end with LF or CR LF"
+            mistake_in(parse, f"{HEADING}ann\rbo: a"), "line 3: a line must end with LF or CR LF"
         )
 
     def test_the_title_cannot_hide_a_ballot(self):
         self.assertEqual(
-            mistake_in("vote: Test\u2028options: a, b\u2028ann: b\noptions: a, b\nbo: a"),
+            mistake_in(parse, "vote: Test\u2028options: a, b\u2028ann: b\noptions: a, b\nbo: a"),
             "line 1: a line must end with LF or CR LF",
         )
 
@@ -78,20 +61,21 @@ class Parsing(unittest.TestCase):
             for at in range(len(text)):
                 for rest in (text[at:], text[at + 1 :]):
                     edited = text[:at] + line_break + rest
-                    if mistake_in(edited) is None:
+                    if mistake_in(parse, edited) is None:
                         shown = "\n".join(edited.splitlines())
-                        self.assertIsNone(mistake_in(shown), repr(edited))
+                        self.assertIsNone(mistake_in(parse, shown), repr(edited))
                         self.assertEqual(parse(edited), parse(shown))
 
     def test_a_withdrawn_ballot_is_not_counted_when_two_files_are_joined(self):
         # Each file began with a byte-order mark.
         self.assertEqual(
-            mistake_in(f"\ufeff{HEADING}ann: a\n\ufeff# bo: b"),
+            mistake_in(parse, f"\ufeff{HEADING}ann: a\n\ufeff# bo: b"),
             f"line 4: '\\ufeff# bo' isn't a voter's name: {HOW_TO_BEGIN}",
         )
 
     def test_discussing_is_always_an_option(self):
-        self.assertEqual(parse(HEADING + "ann: discuss").options, ["a", "b", "discuss"])
+        vote = parse("vote: Test\noptions: a, b\nann: discuss")
+        self.assertEqual(vote.options, ["a", "b", "discuss"])
 
     def test_each_mistake_is_refused_with_its_line(self):
         for text, expected in [
@@ -128,9 +112,8 @@ class Parsing(unittest.TestCase):
             ("vote: Test\noptions: a, b, a", "line 2: 'a' is listed twice"),
             ("vote: Test\noptions: discuss, discuss", "line 2: 'discuss' is listed twice"),
         ]:
-            with self.subTest(text), self.assertRaises(LineError) as caught:
-                parse(text)
-            self.assertEqual(str(caught.exception), expected)
+            with self.subTest(text):
+                self.assertEqual(mistake_in(parse, text), expected)
 
 
 class Names(unittest.TestCase):
@@ -160,7 +143,7 @@ class Names(unittest.TestCase):
         for pair in self.SAME_WORDS + self.SAME_BUT_FOR_SPACING:
             for first, second in (pair, reversed(pair)):
                 self.assertEqual(
-                    mistake_in(f"{HEADING}{first}: a\n{second}: b"),
+                    mistake_in(parse, f"{HEADING}{first}: a\n{second}: b"),
                     f"line 4: {second.strip()!r} has already voted",
                 )
 
@@ -172,7 +155,7 @@ class Names(unittest.TestCase):
             retypings = {normalize("NFD", letter), folded, normalize("NFC", folded.upper())}
             for retyped in retypings - {letter}:
                 self.assertEqual(
-                    mistake_in(f"{HEADING}{letter}: a\n{retyped}: b"),
+                    mistake_in(parse, f"{HEADING}{letter}: a\n{retyped}: b"),
                     f"line 4: {retyped!r} has already voted",
                 )
 
@@ -181,7 +164,7 @@ class Names(unittest.TestCase):
             if char != ":" and not char.isspace() and "," not in normalize("NFKC", char):
                 retyped = f"an{char}n"
                 self.assertEqual(
-                    mistake_in(f"{HEADING}ann: a\n{retyped}: b"),
+                    mistake_in(parse, f"{HEADING}ann: a\n{retyped}: b"),
                     f"line 4: {retyped!r} has already voted" if is_invisible(char) else None,
                 )
 
@@ -189,20 +172,21 @@ class Names(unittest.TestCase):
         for char in INVISIBLE:
             for voter in (char, f"{char} {char}", f"{char}#bo", f"{char} # Late"):
                 self.assertEqual(
-                    mistake_in(f"{HEADING}{voter}: a"),
+                    mistake_in(parse, f"{HEADING}{voter}: a"),
                     f"line 3: {voter!r} isn't a voter's name: {HOW_TO_BEGIN}",
                 )
 
     def test_no_invisible_character_makes_a_new_option(self):
         for char in INVISIBLE:
             for options in (f"a, a{char}", f"a, discuss{char}", f"a, {char}"):
-                self.assertIsNotNone(mistake_in(f"vote: Test\noptions: {options}"), ascii(options))
+                mistake = mistake_in(parse, f"vote: Test\noptions: {options}")
+                self.assertIsNotNone(mistake, ascii(options))
 
     def test_an_option_cannot_be_listed_again_by_retyping_it(self):
         for pair in self.SAME_WORDS:
             for first, second in (pair, reversed(pair)):
                 self.assertEqual(
-                    mistake_in(f"vote: Test\noptions: {first}, {second}"),
+                    mistake_in(parse, f"vote: Test\noptions: {first}, {second}"),
                     f"line 2: {second!r} is listed twice",
                 )
 
@@ -210,7 +194,7 @@ class Names(unittest.TestCase):
         for pair in self.SAME_WORDS:
             for listed, ranked in (pair, reversed(pair)):
                 self.assertEqual(
-                    mistake_in(f"vote: Test\noptions: {listed}\nbo: {ranked}"),
+                    mistake_in(parse, f"vote: Test\noptions: {listed}\nbo: {ranked}"),
                     f"line 3: {ranked!r} isn't one of the options",
                 )
 
@@ -229,7 +213,7 @@ class Names(unittest.TestCase):
             expected = f'line 2: {name!r} must be one word, without ">" or "="'
             if mark in LINE_BREAKS:
                 expected = "line 2: a line must end with LF or CR LF"
-            self.assertEqual(mistake_in(f"vote: Test\noptions: c, {name}"), expected)
+            self.assertEqual(mistake_in(parse, f"vote: Test\noptions: c, {name}"), expected)
 
 
 class Tallying(unittest.TestCase):

@@ -1,33 +1,16 @@
 #!/usr/bin/env python3
 """Tests how the council's rules are parsed."""
 
-import sys
 import unittest
 from fractions import Fraction
 from itertools import permutations, product
-from pathlib import Path
 
-sys.dont_write_bytecode = True
-ROOT = Path(__file__).resolve().parent.parent
-sys.path[:0] = [str(ROOT), str(ROOT / "legacy")]
-
+from helpers import HEADING, HOW_TO_BEGIN, mistake_in
 from reading import vote_file
 from reading.ballot_box import Ballot
-from reading.lines import LineError
 from reading.rules_file import Need, Rules, parse
 
 MEMBERS = "member: ann\nmember: bo\n"
-HEADING = "vote: Test\noptions: a, b, discuss\n"
-HOW_TO_BEGIN = 'a note begins with "#", and a name with a letter, a digit or "@"'
-
-
-def mistake_in(text, parser=parse):
-    """Returns why the text is refused, or None if it's accepted."""
-    try:
-        parser(text)
-    except LineError as error:
-        return str(error)
-    return None
 
 
 class Parsing(unittest.TestCase):
@@ -73,7 +56,7 @@ class Parsing(unittest.TestCase):
             (MEMBERS + "needs: a 1/0", "line 3: a fraction's numbers must be from 1 to 1000"),
         ]:
             with self.subTest(text):
-                self.assertEqual(mistake_in(text), expected)
+                self.assertEqual(mistake_in(parse, text), expected)
 
 
 class Numbers(unittest.TestCase):
@@ -85,7 +68,7 @@ class Numbers(unittest.TestCase):
             for quorum in range(13):
                 refusal = f"line 1: the quorum must be from 1 to {size}"
                 self.assertEqual(
-                    mistake_in(f"quorum: {quorum}\n{members}"),
+                    mistake_in(parse, f"quorum: {quorum}\n{members}"),
                     None if 1 <= quorum <= size else refusal,
                 )
 
@@ -94,25 +77,27 @@ class Numbers(unittest.TestCase):
         for top in terms:
             for bottom in terms:
                 is_allowed = 0 < bottom <= 1000 and Fraction(1, 2) < Fraction(top, bottom) <= 1
-                mistake = mistake_in(f"{MEMBERS}needs: a {top}/{bottom}")
+                mistake = mistake_in(parse, f"{MEMBERS}needs: a {top}/{bottom}")
                 self.assertEqual(mistake is None, is_allowed, f"{top}/{bottom}")
 
     def test_a_number_is_plain_digits(self):
         for text in self.NOT_DIGITS:
             self.assertEqual(
-                mistake_in(f"{MEMBERS}quorum: {text}"), "line 3: the quorum must be from 1 to 2"
+                mistake_in(parse, f"{MEMBERS}quorum: {text}"),
+                "line 3: the quorum must be from 1 to 2",
             )
         needs = [need for text in self.NOT_DIGITS for need in (f"a {text}/3", f"a 2/{text}")]
         for need in needs + ["", "a", "2/3", "a2/3", "a 1", "a 2 / 3", "a 2/3/4", "a b 2/3"]:
             self.assertEqual(
-                mistake_in(f"{MEMBERS}needs: {need}"),
+                mistake_in(parse, f"{MEMBERS}needs: {need}"),
                 'line 3: expected a proposal and a fraction, as in "needs: amend 2/3"',
             )
 
     def test_a_number_can_be_of_any_length(self):
         self.assertEqual(parse(f"{MEMBERS}quorum: {'0' * 5000}2").quorum, 2)
         for rule in ["quorum: {}", "needs: a {}/3", "needs: a 2/{}"]:
-            self.assertRegex(mistake_in(MEMBERS + rule.format("9" * 5000)), "^line 3: .* from 1 to")
+            mistake = mistake_in(parse, MEMBERS + rule.format("9" * 5000))
+            self.assertRegex(mistake, "^line 3: .* from 1 to")
 
 
 class Names(unittest.TestCase):
@@ -126,12 +111,12 @@ class Names(unittest.TestCase):
     @staticmethod
     def can_all_vote(names):
         text = HEADING + "".join(f"{name}: a\n" for name in names)
-        is_accepted = mistake_in(text, vote_file.parse) is None
+        is_accepted = mistake_in(vote_file.parse, text) is None
         return is_accepted and len(vote_file.parse(text).ballots) == len(names)
 
     def test_members_can_be_listed_just_when_they_could_all_vote(self):
         for names in permutations(self.NAMES, 2):
-            mistake = mistake_in("".join(f"member: {name}\n" for name in names))
+            mistake = mistake_in(parse, "".join(f"member: {name}\n" for name in names))
             self.assertEqual(mistake is None, self.can_all_vote(names), names)
 
     def test_a_ballot_is_a_members_just_when_the_member_could_not_vote_as_well(self):
@@ -139,7 +124,7 @@ class Names(unittest.TestCase):
         for member, voter in product(allowed, repeat=2):
             text = f"{HEADING}{voter}: a"
             if self.can_all_vote([member, voter]):
-                mistake = mistake_in(text, lambda text: vote_file.parse_to_decide(text, [member]))
+                mistake = mistake_in(vote_file.parse_to_decide, text, [member])
                 self.assertEqual(mistake, f"line 3: {voter!r} isn't a member")
             else:
                 vote = vote_file.parse_to_decide(text, [member])
