@@ -14,6 +14,9 @@ from reading.lines import LineError
 HEADING = "vote: Test\noptions: a, b, discuss\n"
 HOW_TO_BEGIN = 'a note begins with "#", and a name with a letter, a digit or "@"'
 
+# What an editor may show as the end of a line, besides LF.
+LINE_BREAKS = "\r\v\f\x1c\x1d\x1e\x85\u2028\u2029"
+
 
 def mistake_in(parser, *arguments):
     """Returns why the parser refuses its text, or None if it accepts it."""

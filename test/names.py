@@ -1,26 +1,65 @@
 #!/usr/bin/env python3
-"""Tests that only one person's name counts as a voter or a member, however it's typed."""
+"""Tests when two names are the same, and which names people and options can have."""
 
+import re
 import sys
 import unittest
 from datetime import date
-from itertools import product
+from itertools import permutations, product
 from string import punctuation
-from unicodedata import category, normalize
+from unicodedata import category, name as unicode_name, normalize
 
-from helpers import HEADING, mistake_in
+from helpers import HEADING, HOW_TO_BEGIN, LINE_BREAKS, mistake_in
 from reading import rules_file, vote_file
 from reading.ballot_box import Ballot
 from reading.names import name_key
+from reading.vote_file import Vote
+
+
+def is_invisible(char):
+    """Goes by Unicode's names for the marks and letters that have no shape of their own."""
+    return (category(char) in ("Cc", "Cf") and not char.isspace()) or bool(
+        re.search(
+            "VARIATION SELECTOR|HANGUL.* FILLER|GRAPHEME JOINER|KHMER VOWEL INHERENT",
+            unicode_name(char, ""),
+        )
+    )
+
+
+CHARACTERS = list(map(chr, range(sys.maxunicode + 1)))
+ASSIGNED = [char for char in CHARACTERS if category(char) not in ("Cn", "Co", "Cs")]
+ASSIGNED_INVISIBLE = list(filter(is_invisible, ASSIGNED))
+
+# A few of each kind to retype names with. The last three marks aren't assigned.
+SPACES = ["  ", "\t", "\u00a0", "\u3000", "\u2800"]
+HIDDEN_MARKS = ["\x00", "\u00ad", "\u200b", "\u3164", "\ufe0f", "\u2065", "\ufff0", "\U000e0080"]
 
 PEOPLE = [
     *["ann", "Bo Li", "O'Neil", "@cy", "7of9", "\u674e"],
     *["Ann (Sentry)", "Ann (sent)", "Millicent Sent Lee", "Jo Winner", "results"],
 ]
-CHARACTERS = list(map(chr, range(sys.maxunicode + 1)))
 
-SPACES = ["  ", "\t", "\u00a0", "\u3000", "\u2800"]
-INVISIBLE = ["\x00", "\u00ad", "\u200b", "\u3164", "\ufe0f", "\u2065", "\ufff0", "\U000e0080"]
+# Each pair is one name, typed in two ways.
+SAME_WORDS = [
+    ("ann", "ANN"),
+    ("stra\u00dfe", "STRASSE"),
+    ("caf\u00e9", "cafe\u0301"),
+    ("caf\u00e9", "CAFE\u0301"),
+    ("vi\u1ec7t", "vie\u0302\u0323t"),
+    ("ann", "\uff41\uff4e\uff4e"),
+    ("\u03c0\u03b1\u0390", "\u03a0\u0391\u03aa\u0301"),  # No capital has both accents.
+    ("ann\u2764", "ann\u2764\ufe0f"),  # Some keyboards add a selector to an emoji.
+]
+SAME_BUT_FOR_SPACING = [
+    ("Ann Lee", "Ann   Lee"),
+    ("Ann Lee", "Ann\tLee"),
+    ("Ann Lee", "Ann\u00a0Lee"),
+    ("Ann Lee", "  ann lee "),
+    ("Ann Lee", "Ann \u200b Lee"),
+    ("ann", "ann\u200b"),
+    ("ann", "\ufeffann"),
+    ("ann", "ann\x7f"),
+]
 
 
 def retypings(text):
@@ -29,7 +68,7 @@ def retypings(text):
     return [
         *[text, text.upper(), wide],
         *[space + text.replace(" ", space) + space for space in SPACES],
-        *[mark + mark.join(text) + mark for mark in INVISIBLE],
+        *[mark + mark.join(text) + mark for mark in HIDDEN_MARKS],
     ]
 
 
@@ -46,7 +85,46 @@ def mistakes_with(name):
     ]
 
 
-class Names(unittest.TestCase):
+class TellingVotersApart(unittest.TestCase):
+    def test_a_voter_cannot_vote_again_by_retyping_their_name(self):
+        for pair in SAME_WORDS + SAME_BUT_FOR_SPACING:
+            for first, second in (pair, reversed(pair)):
+                self.assertEqual(
+                    mistake_in(vote_file.parse, f"{HEADING}{first}: a\n{second}: b"),
+                    f"line 4: {second.strip()!r} has already voted",
+                )
+
+    def test_no_letter_lets_a_voter_vote_again_in_capitals_or_with_its_accents_apart(self):
+        for letter in filter(str.isalpha, CHARACTERS):
+            if letter == "\u0131":  # The Turkish dotless i shares a capital with another letter.
+                continue
+            folded = letter.casefold()
+            other_forms = {normalize("NFD", letter), folded, normalize("NFC", folded.upper())}
+            for retyped in other_forms - {letter}:
+                self.assertEqual(
+                    mistake_in(vote_file.parse, f"{HEADING}{letter}: a\n{retyped}: b"),
+                    f"line 4: {retyped!r} has already voted",
+                )
+
+    def test_adding_a_character_makes_a_new_voter_just_when_it_can_be_seen(self):
+        for char in ASSIGNED:
+            if char != ":" and not char.isspace() and "," not in normalize("NFKC", char):
+                retyped = f"an{char}n"
+                self.assertEqual(
+                    mistake_in(vote_file.parse, f"{HEADING}ann: a\n{retyped}: b"),
+                    f"line 4: {retyped!r} has already voted" if is_invisible(char) else None,
+                )
+
+    def test_different_names_are_accepted_as_they_were_typed(self):
+        names = ["rene", "Ren\u00e9", "rene\u0300", "c", "c++", "c#", "\u674e", "voter", "a"]
+        ballots = "".join(f"{name}: {name}\n" for name in names)
+        self.assertEqual(
+            vote_file.parse(f"vote: Test\noptions: {', '.join(names)}\n{ballots}"),
+            Vote("Test", names + ["discuss"], [Ballot(name, [[name]]) for name in names]),
+        )
+
+
+class WhatCountsAsAPerson(unittest.TestCase):
     def assert_refused(self, name, advice):
         for typed in retypings(name):
             for mistake in mistakes_with(typed):
@@ -95,6 +173,14 @@ class Names(unittest.TestCase):
         for mark, space, name in product(marks, ["", " "], PEOPLE):
             self.assert_refused(mark + space + name, 'a note begins with "#"')
 
+    def test_what_looks_like_a_comment_or_has_no_name_is_never_a_ballot(self):
+        for char in ASSIGNED_INVISIBLE:
+            for voter in (char, f"{char} {char}", f"{char}#bo", f"{char} # Late"):
+                self.assertEqual(
+                    mistake_in(vote_file.parse, f"{HEADING}{voter}: a"),
+                    f"line 3: {voter!r} isn't a voter's name: {HOW_TO_BEGIN}",
+                )
+
     def test_a_footer_never_counts(self):
         for label in ["result", "winner", "absent"]:
             self.assert_refused(label, 'a note begins with "#"')
@@ -105,18 +191,83 @@ class Names(unittest.TestCase):
         mistake = mistake_in(rules_file.parse, "member: ann: a, bo")
         self.assertRegex(mistake, "each person needs a line$")
 
-    def test_the_rules_for_names_are_not_for_options(self):
-        options = ["result", "Winner", "absent", "-a", "//", "(sent", "#1", "discuss"]
-        vote = vote_file.parse_to_decide(
-            f"vote: Test\noptions: {', '.join(options)}\nann: {' = '.join(options)}", ["ann"]
-        )
-        self.assertEqual(vote.ballots, [Ballot("ann", [options])])
+
+class MatchingMembers(unittest.TestCase):
+    NAMES = [
+        *["ann", "ANN", "\uff41nn", "an\u200bn", "an\x1bn", "an n", "An \t N", "anne"],
+        *["caf\u00e9", "CAFE\u0301", "cafe", "stra\u00dfe", "STRASSE", "a\uff1ab", "c#", "a, b"],
+        *["member", "chair", "discuss", "vote", "Options"],
+        *["\u200b", "\u200b#bo", "\uff03bo", "#bo"],
+    ]
+
+    @staticmethod
+    def can_all_vote(names):
+        text = HEADING + "".join(f"{name}: a\n" for name in names)
+        is_accepted = mistake_in(vote_file.parse, text) is None
+        return is_accepted and len(vote_file.parse(text).ballots) == len(names)
+
+    def test_members_can_be_listed_just_when_they_could_all_vote(self):
+        for names in permutations(self.NAMES, 2):
+            mistake = mistake_in(rules_file.parse, "".join(f"member: {name}\n" for name in names))
+            self.assertEqual(mistake is None, self.can_all_vote(names), names)
+
+    def test_a_ballot_is_a_members_just_when_the_member_could_not_vote_as_well(self):
+        allowed = [name for name in self.NAMES if self.can_all_vote([name])]
+        for member, voter in product(allowed, repeat=2):
+            text = f"{HEADING}{voter}: a"
+            if self.can_all_vote([member, voter]):
+                mistake = mistake_in(vote_file.parse_to_decide, text, [member])
+                self.assertEqual(mistake, f"line 3: {voter!r} isn't a member")
+            else:
+                vote = vote_file.parse_to_decide(text, [member])
+                self.assertEqual(vote.ballots, [Ballot(member, [["a"]])])
+
+
+class NamingOptions(unittest.TestCase):
+    def test_an_option_cannot_hold_a_mark_a_space_or_a_control_character(self):
+        controls = [chr(code) for code in [*range(0x20), *range(0x7F, 0xA0)] if chr(code) != "\n"]
+        for mark in [">", "=", " ", "\u00a0", "\u200b", "\u2028", "\u202e", *controls]:
+            name = f"a{mark}b"
+            expected = f'line 2: {name!r} must be one word, without ">" or "="'
+            if mark in LINE_BREAKS:
+                expected = "line 2: a line must end with LF or CR LF"
+            mistake = mistake_in(vote_file.parse, f"vote: Test\noptions: c, {name}")
+            self.assertEqual(mistake, expected)
 
     def test_no_kind_of_space_is_part_of_an_option(self):
         for space in SPACES:
             for options in (f"a{space}b", f"a, a{space}", f"a, {space}a", f"a, {space}"):
                 mistake = mistake_in(vote_file.parse, f"vote: Test\noptions: {options}")
                 self.assertRegex(str(mistake), "^line 2: ", ascii(options))
+
+    def test_no_invisible_character_makes_a_new_option(self):
+        for char in ASSIGNED_INVISIBLE:
+            for options in (f"a, a{char}", f"a, discuss{char}", f"a, {char}"):
+                mistake = mistake_in(vote_file.parse, f"vote: Test\noptions: {options}")
+                self.assertIsNotNone(mistake, ascii(options))
+
+    def test_an_option_cannot_be_listed_again_by_retyping_it(self):
+        for pair in SAME_WORDS:
+            for first, second in (pair, reversed(pair)):
+                self.assertEqual(
+                    mistake_in(vote_file.parse, f"vote: Test\noptions: {first}, {second}"),
+                    f"line 2: {second!r} is listed twice",
+                )
+
+    def test_a_ballot_must_spell_an_option_exactly(self):
+        for pair in SAME_WORDS:
+            for listed, ranked in (pair, reversed(pair)):
+                self.assertEqual(
+                    mistake_in(vote_file.parse, f"vote: Test\noptions: {listed}\nbo: {ranked}"),
+                    f"line 3: {ranked!r} isn't one of the options",
+                )
+
+    def test_the_rules_for_names_are_not_for_options(self):
+        options = ["result", "Winner", "absent", "-a", "//", "(sent", "#1", "discuss"]
+        vote = vote_file.parse_to_decide(
+            f"vote: Test\noptions: {', '.join(options)}\nann: {' = '.join(options)}", ["ann"]
+        )
+        self.assertEqual(vote.ballots, [Ballot("ann", [options])])
 
 
 unittest.main()

@@ -1,13 +1,11 @@
 #!/usr/bin/env python3
-"""Tests how the council's rules are parsed."""
+"""Tests how the council's rules are read. Members' names are tested in names.py."""
 
 import unittest
 from fractions import Fraction
-from itertools import permutations, product
+from itertools import permutations
 
 from helpers import HEADING, HOW_TO_BEGIN, mistake_in
-from reading import vote_file
-from reading.ballot_box import Ballot
 from reading.rules_file import Need, Rules, parse
 
 MEMBERS = "member: ann\nmember: bo\n"
@@ -98,37 +96,6 @@ class Numbers(unittest.TestCase):
         for rule in ["quorum: {}", "needs: a {}/3", "needs: a 2/{}"]:
             mistake = mistake_in(parse, MEMBERS + rule.format("9" * 5000))
             self.assertRegex(mistake, "^line 3: .* from 1 to")
-
-
-class Names(unittest.TestCase):
-    NAMES = [
-        *["ann", "ANN", "\uff41nn", "an\u200bn", "an\x1bn", "an n", "An \t N", "anne"],
-        *["caf\u00e9", "CAFE\u0301", "cafe", "stra\u00dfe", "STRASSE", "a\uff1ab", "c#", "a, b"],
-        *["member", "chair", "discuss", "vote", "Options"],
-        *["\u200b", "\u200b#bo", "\uff03bo", "#bo"],
-    ]
-
-    @staticmethod
-    def can_all_vote(names):
-        text = HEADING + "".join(f"{name}: a\n" for name in names)
-        is_accepted = mistake_in(vote_file.parse, text) is None
-        return is_accepted and len(vote_file.parse(text).ballots) == len(names)
-
-    def test_members_can_be_listed_just_when_they_could_all_vote(self):
-        for names in permutations(self.NAMES, 2):
-            mistake = mistake_in(parse, "".join(f"member: {name}\n" for name in names))
-            self.assertEqual(mistake is None, self.can_all_vote(names), names)
-
-    def test_a_ballot_is_a_members_just_when_the_member_could_not_vote_as_well(self):
-        allowed = [name for name in self.NAMES if self.can_all_vote([name])]
-        for member, voter in product(allowed, repeat=2):
-            text = f"{HEADING}{voter}: a"
-            if self.can_all_vote([member, voter]):
-                mistake = mistake_in(vote_file.parse_to_decide, text, [member])
-                self.assertEqual(mistake, f"line 3: {voter!r} isn't a member")
-            else:
-                vote = vote_file.parse_to_decide(text, [member])
-                self.assertEqual(vote.ballots, [Ballot(member, [["a"]])])
 
 
 unittest.main()
