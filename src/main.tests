@@ -5,8 +5,30 @@ import ./samples { assorted_meetings, assorted_votes, rules_text, saved_text, wi
 
 const lunch = "vote: Lunch\noptions: soup\nann: soup\n"
 
+const sample_votes = embed "../votes/"
+
 fn with_tool(scene: fn()) {
   scenarios.run(main, autostart: false, files: [("lunch", lunch)], scene)
+}
+
+fn write_sample_votes() {
+  for (name, contents) in sample_votes { write_file(name, contents) }
+}
+
+fn run_on(command: Str, vote: Str) -> CommandResult {
+  write_file("x.vote", vote)
+  run_command("{command} x.vote")
+}
+
+fn run_decide(rules: Str, vote: Str) -> CommandResult {
+  write_file("council.rules", rules)
+  write_file("x.vote", vote)
+  run_command("decide council.rules x.vote")
+}
+
+// What a command gives when it refuses a file, and prints no report.
+fn refusal_for(mistake: Str) -> CommandResult {
+  CommandResult { exit_code: 1, stderr: "council: {mistake}\n" }
 }
 
 test "a saved vote is tallied" with scenarios {
@@ -33,12 +55,9 @@ test "a file that can't be used is named, and nothing is tallied" with scenarios
   with_tool(() => {
     write_file("twice", lunch + "ann: discuss\n")
     write_file("latin", concat(["vote: caf", [0xe9]]))
-    expect run_command("tally twice")
-      == CommandResult { exit_code: 1, stderr: "council: twice:4: 'ann' has already voted\n" }
-    expect run_command("tally gone")
-      == CommandResult { exit_code: 1, stderr: "council: gone: no such file or folder\n" }
-    expect run_command("tally latin")
-      == CommandResult { exit_code: 1, stderr: "council: latin: it isn't UTF-8 text\n" }
+    expect run_command("tally twice") == refusal_for("twice:4: 'ann' has already voted")
+    expect run_command("tally gone") == refusal_for("gone: no such file or folder")
+    expect run_command("tally latin") == refusal_for("latin: it isn't UTF-8 text")
   })
 }
 
@@ -50,11 +69,9 @@ test "a wrong command line exits with 2" with scenarios {
   })
 }
 
-const saved_votes = embed "../votes/"
-
 test "saved votes are recounted in order, and added up" with scenarios {
   with_tool(() => {
-    for (name, contents) in saved_votes { write_file(name, contents) }
+    write_sample_votes()
     run = run_command("recount build-system.vote forge.vote license.vote releases.vote")
     expect run.exit_code == 0 and run.stderr == ""
 
@@ -178,12 +195,6 @@ test "a file's name and contents can't control the terminal" with scenarios {
     expect run.stdout.starts_with("a\u{fffd}b: c\u{fffd}d (0 ballots)\n")
     expect run.stderr.contains("isn't one of the options") and not run.stderr.contains("\u{1b}")
   })
-}
-
-fn run_decide(rules: Str, vote: Str) -> CommandResult {
-  write_file("council.rules", rules)
-  write_file("x.vote", vote)
-  run_command("decide council.rules x.vote")
 }
 
 test "the chair breaks a tie, after the tally's winner misses its majority" with scenarios {
@@ -388,17 +399,16 @@ test "a misspelt name can't vote" with scenarios {
   rules = "member: ann\nmember: bo\nmember: cy\n"
   vote = "vote: Move the list?\noptions: move, discuss\nann: move\nbo: discuss\nanne: move\n"
   with_tool(() => {
-    expect run_decide(rules, vote)
-      == CommandResult { exit_code: 1, stderr: "council: x.vote:5: 'anne' isn't a member\n" }
+    expect run_decide(rules, vote) == refusal_for("x.vote:5: 'anne' isn't a member")
   })
 }
 
 test "a misspelt proposal can't escape its majority" with scenarios {
   rules = "member: ann\nmember: bo\nneeds: ammend 2/3\nquorum: 2\n"
   vote = "vote: Amend the charter?\noptions: amend, discuss\nann: amend\nbo: amend\n"
-  stderr = "council: council.rules:3: 'ammend' isn't one of the proposals\n"
   with_tool(() => {
-    expect run_decide(rules, vote) == CommandResult { exit_code: 1, stderr }
+    expect run_decide(rules, vote)
+      == refusal_for("council.rules:3: 'ammend' isn't one of the proposals")
   })
 }
 
@@ -406,7 +416,7 @@ test "decide names a file that it can't read" with scenarios {
   with_tool(() => {
     write_file("rules", "member: ann")
     expect run_command(each("decide gone lunch", "decide rules gone"))
-      == CommandResult { exit_code: 1, stderr: "council: gone: no such file or folder\n" }
+      == refusal_for("gone: no such file or folder")
   })
 }
 
@@ -435,15 +445,10 @@ test "decide prints what the model does, from the files to the last line" with s
 
 test "the sample rules hold back the winner of the sample vote" with scenarios {
   with_tool(() => {
-    for (name, contents) in saved_votes { write_file(name, contents) }
+    write_sample_votes()
     report = run_command("decide council.rules forge.vote").stdout.lines()
     expect report[1] == "Winner: forgejo" and report.has("Decision: adopt gitlab")
   })
-}
-
-fn run_on(command: Str, vote: Str) -> CommandResult {
-  write_file("x.vote", vote)
-  run_command("{command} x.vote")
 }
 
 test "a new ballot replaces its voter's earlier one" with scenarios {
@@ -620,7 +625,7 @@ test "a mistake with dated ballots refuses the file" with scenarios {
     ),
   )
   vote = "vote: Move the list?\noptions: move, discuss\n{ballots}"
-  refusal = CommandResult { exit_code: 1, stderr: "council: x.vote:{mistake}\n" }
+  refusal = refusal_for("x.vote:{mistake}")
   with_tool(() => {
     expect run_on("tally", vote) == refusal
     expect run_decide("member: ann\nmember: bo", vote) == refusal
@@ -653,10 +658,6 @@ test "recount prints what the model does without the replaced ballots" with scen
     expect run_command("recount {List.filled_by(votes.size, i => "{i}").join(" ")}")
       == CommandResult { stdout: model.recount_output(votes) }
   })
-}
-
-fn refusal_for(mistake: Str) -> CommandResult {
-  CommandResult { exit_code: 1, stderr: "council: {mistake}\n" }
 }
 
 const list_discuss = "list 'discuss' as an option, since a proposal must beat it to be adopted"
