@@ -10,9 +10,9 @@ part proofs/decision
 // Each list is part of the one before it, in listing order.
 pub data Decision {
   passing: List<Text>,
-  runoff: Tally,        // Among the passing proposals, as if they were the only options
-  leaders: List<Text>,  // The runoff's winners
-  chosen: List<Text>,   // None to keep discussing, one to adopt, or several in a tie that stands
+  runoff: Tally,               // Among the passing proposals, as if they were the only options
+  runoff_winners: List<Text>,  // By name
+  chosen: List<Text>,          // None to keep discussing, one to adopt, or several left tied
 }
 
 pub spec fn passes(meeting: Meeting, name: Text) -> Bool {
@@ -37,8 +37,8 @@ pub spec fn is_decision_of(meeting: Meeting, decision: Decision) -> Bool {
     and decision.passing == meeting.vote.options.filter(name => passes(meeting, name))
     and are_counts_among(meeting.vote, decision.passing, decision.runoff.counts)
     and schulze.is_right(decision.runoff)
-    and decision.leaders == decision.runoff.winners.map(winner => decision.passing[winner])
-    and decision.chosen == chairs_favorites(meeting, decision.leaders)
+    and decision.runoff_winners == decision.runoff.winners.map(winner => decision.passing[winner])
+    and decision.chosen == chairs_favorites(meeting, decision.runoff_winners)
 }
 
 // Returns none if there's no quorum.
@@ -54,8 +54,8 @@ pub fn decide(meeting: Meeting, counts: Grid) -> Decision? {
   runoff = schulze.tally_counts(
     Grid.filled_by(positions.size, (a, b) => counts.at(positions[a], positions[b]))
   )
-  leaders = runoff.winners.map(winner => passing[winner])
-  Decision { passing, runoff, leaders, chosen: casting_vote(meeting, leaders) }
+  runoff_winners = runoff.winners.map(winner => passing[winner])
+  Decision { passing, runoff, runoff_winners, chosen: casting_vote(meeting, runoff_winners) }
 }
 
 fn has_majority(meeting: Meeting, counts: Grid, name: Text) -> Bool {
@@ -129,14 +129,14 @@ pub proof fn beating_every_other_that_passes_is_adopted(
 // The chair can't bring in a loser, overrule a sole winner or veto them all.
 pub proof fn the_chair_only_chooses_among_the_tied(meeting: Meeting, decision: Decision) {
   require is_decision_of(meeting, decision)
-  claim every name in decision.chosen { decision.leaders.has(name) }
+  claim every name in decision.chosen { decision.runoff_winners.has(name) }
 
-  claim if not schulze.is_tie(decision.runoff.counts) { decision.chosen == decision.leaders }
+  claim if not schulze.is_tie(decision.runoff.counts) { decision.chosen == decision.runoff_winners }
   claim decision.chosen.is_empty() == decision.passing.is_empty()
 
   schulze.ties_have_several_winners(decision.runoff)
   if decision.passing.size > 0 { schulze.losers_are_outranked_by_a_winner(decision.runoff, 0) }
-  chair_has_a_favorite(meeting, decision.leaders)
+  chair_has_a_favorite(meeting, decision.runoff_winners)
 }
 
 // `needs` is a Map, so it's equal whatever the order of its lines.
@@ -179,5 +179,5 @@ pub proof fn nothing_is_chosen_twice(meeting: Meeting, decision: Decision) {
 
   prove decision.passing.all_distinct(name => name)
   prove decision.runoff.winners.all_distinct(winner => winner)
-  prove decision.leaders.all_distinct(name => name)
+  prove decision.runoff_winners.all_distinct(name => name)
 }

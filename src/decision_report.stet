@@ -61,8 +61,8 @@ fn contests(meeting: Meeting, counts: Grid, decided: Decision) -> List<Text> {
 
 fn tie_break(meeting: Meeting, decided: Decision) -> List<Text> {
   var lines = List<Text>()
-  if decided.leaders.size > 1 { lines.push("Tied: {listed(decided.leaders)}") }
-  if decided.chosen.size < decided.leaders.size {
+  if decided.runoff_winners.size > 1 { lines.push("Tied: {listed(decided.runoff_winners)}") }
+  if decided.chosen.size < decided.runoff_winners.size {
     chair = meeting.rules.chair else panic("only a chair narrows a tie")
     lines.push(
       "Casting vote: {printf.replace_control_chars(chair)} prefers {listed(decided.chosen)}"

@@ -2,14 +2,14 @@
 import random
 import ./vote { keep_discussing }
 
-pub data Council { proposals: Size, voters: Size }
+pub data VoteSize { proposals: Size, voters: Size }
 
-// A vote depends only on the council, the seed and its own number.
-pub fn vote_text(council: Council, seed: Int, number: Int) -> Text {
+// A vote depends only on its size, the seed and its own number.
+pub fn vote_text(size: VoteSize, seed: Int, number: Int) -> Text {
   var rng = random.stream(seed, number)
-  options = List.filled_by(council.proposals, i => "p{i + 1}") + [keep_discussing]
+  options = List.filled_by(size.proposals, i => "p{i + 1}") + [keep_discussing]
   var text = "vote: Generated vote {number}, seed {seed}\noptions: {options.join(", ")}\n"
-  for voter in 1..=council.voters { text.add("v{voter}: {ranking(edit rng, options)}\n") }
+  for voter in 1..=size.voters { text.add("v{voter}: {ranking(edit rng, options)}\n") }
   text
 }
 

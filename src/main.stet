@@ -4,7 +4,7 @@ import io
 import printf
 import ./decision_report
 import ./explain { indented }
-import ./generate { Council }
+import ./generate { VoteSize }
 import ./legacy { Legacy, Mistake }
 import ./meeting { Meeting }
 import ./recount { Recount }
@@ -106,10 +106,10 @@ fn recount_saved(files: [cli.File]) -> u8 {
 
 // A changed vote is printed with its ballots, so that it can be checked by hand or saved.
 fn recount_generated(simulation: Simulation) -> u8 {
-  council = Council { proposals: simulation.proposals, voters: simulation.voters }
+  size = VoteSize { proposals: simulation.proposals, voters: simulation.voters }
   var summary = Summary.new()
   for number in 1..=simulation.votes {
-    text = generate.vote_text(council, simulation.seed, number)
+    text = generate.vote_text(size, simulation.seed, number)
     vote = Legacy.parse(text) catch _ { panic("a generated vote has no mistakes") }
     recount = Recount.new(vote, Legacy.tally(vote))
     summary.add(recount)

@@ -1,6 +1,6 @@
 // The simulate command.
 import server/scenarios { CommandResult, run_command, write_file }
-import ../generate { Council }
+import ../generate { VoteSize }
 import ../legacy { Legacy }
 import ../model
 import ../vote { Vote }
@@ -26,7 +26,7 @@ test "a generated vote that's saved is recounted in the same way" with scenarios
   })
 }
 
-test "a council with no proposals or no voters still has a result" with scenarios {
+test "a generated vote with no proposals or no voters still has a result" with scenarios {
   with_tool(() => {
     expect run_command("simulate --proposals 0").stdout.contains("10 votes: 0 changed, 0 tied.")
     expect run_command("simulate --voters 0").stdout.contains("10 votes: 10 changed, 10 tied.")
@@ -36,10 +36,10 @@ test "a council with no proposals or no voters still has a result" with scenario
 
 test "simulate prints what the model does: the changed votes, and totals for them all"
     with scenarios {
-  council = Council { proposals: 3, voters: 5 }
+  size = VoteSize { proposals: 3, voters: 5 }
   var votes = List<Vote>()
   for number in 1..=100 {
-    votes.push(Legacy.parse(generate.vote_text(council, 7, number)))
+    votes.push(Legacy.parse(generate.vote_text(size, 7, number)))
   }
 
   with_tool(() => {

@@ -21,7 +21,7 @@ proof fn chair_has_a_favorite(meeting: Meeting, tied: List<Text>) {
   }
 }
 
-proof fn leaders_survive_reordering(
+proof fn runoff_winners_survive_reordering(
   meeting: Meeting,
   decision: Decision,
   shuffled: Meeting,
@@ -29,7 +29,7 @@ proof fn leaders_survive_reordering(
 ) {
   require is_reordering(meeting, shuffled)
   require is_decision_of(meeting, decision), is_decision_of(shuffled, other)
-  claim every name in decision.leaders { other.leaders.has(name) }
+  claim every name in decision.runoff_winners { other.runoff_winners.has(name) }
 
   prove every name in shuffled.vote.options { passes(meeting, name) == passes(shuffled, name) }
 
@@ -37,7 +37,7 @@ proof fn leaders_survive_reordering(
   permutation_filter(meeting.vote.options, shuffled.vote.options, name => passes(meeting, name))
   prove is_permutation(decision.passing, other.passing)
   prove decision.passing.all_distinct(name => name)
-  prove every name in decision.leaders { other.leaders.has(name) } by {
+  prove every name in decision.runoff_winners { other.runoff_winners.has(name) } by {
     prove schulze.elects_among(decision.passing, decision.runoff, name)
     schulze.winner_survives_shuffling(
       meeting.vote, decision.passing, decision.runoff, shuffled.vote, other.passing, other.runoff,
@@ -58,9 +58,9 @@ proof fn choice_survives_reordering(
   claim if decision.chosen.has(name) { other.chosen.has(name) }
 
   if not decision.chosen.has(name) { return }
-  leaders_survive_reordering(meeting, decision, shuffled, other)
-  leaders_survive_reordering(shuffled, other, meeting, decision)
-  prove decision.leaders.has(name)
-  prove every rival in decision.leaders { not chair_prefers(meeting, rival, name) }
-  prove every rival in other.leaders { not chair_prefers(shuffled, rival, name) }
+  runoff_winners_survive_reordering(meeting, decision, shuffled, other)
+  runoff_winners_survive_reordering(shuffled, other, meeting, decision)
+  prove decision.runoff_winners.has(name)
+  prove every rival in decision.runoff_winners { not chair_prefers(meeting, rival, name) }
+  prove every rival in other.runoff_winners { not chair_prefers(shuffled, rival, name) }
 }
