@@ -83,6 +83,17 @@ fn decide(rules: cli.File, vote: cli.File) -> u8 {
   0
 }
 
+fn recount_into(edit summary: Summary, vote: Vote) -> Recount {
+  recount = Recount.new(vote, Legacy.tally(vote))
+  summary.add(recount)
+  recount
+}
+
+fn print_recount(heading: Str, vote: Vote, recount: Recount) {
+  Console.print(heading)
+  print(indented(recount_report.describe(vote, recount)) + [""])
+}
+
 // One bad file doesn't stop the others from being recounted.
 fn recount_saved(files: [cli.File]) -> u8 {
   var summary = Summary.new(), skipped = 0
@@ -92,10 +103,8 @@ fn recount_saved(files: [cli.File]) -> u8 {
       continue
     }
 
-    recount = Recount.new(vote, Legacy.tally(vote))
-    summary.add(recount)
-    Console.print("{shown_name(file)}: {explain.heading(vote)}")
-    print(indented(recount_report.describe(vote, recount)) + [""])
+    recount = recount_into(edit summary, vote)
+    print_recount("{shown_name(file)}: {explain.heading(vote)}", vote, recount)
   }
 
   print(summary.lines())
@@ -111,12 +120,8 @@ fn recount_generated(simulation: Simulation) -> u8 {
   for number in 1..=simulation.votes {
     text = generate.vote_text(size, simulation.seed, number)
     vote = Legacy.parse(text) catch _ { panic("a generated vote has no mistakes") }
-    recount = Recount.new(vote, Legacy.tally(vote))
-    summary.add(recount)
-    if recount.has_changed() and not simulation.summary {
-      Console.print(text)
-      print(indented(recount_report.describe(vote, recount)) + [""])
-    }
+    recount = recount_into(edit summary, vote)
+    if recount.has_changed() and not simulation.summary { print_recount(text, vote, recount) }
   }
 
   print(summary.lines())
