@@ -67,6 +67,43 @@ test "the last ballot that was sent counts, wherever it's filed and however it's
   })
 }
 
+test "ballots may disagree on an earlier day, or be written differently on the last"
+    with scenarios {
+  vote = """
+    vote: Which logo?
+    options: owl, fox, discuss
+    ann: discuss (sent 2027-01-02)
+    bo: fox = discuss (sent 2027-01-03)
+    ann: fox (sent 2027-01-02)
+    ann: owl (sent 2027-01-05)
+    bo: fox > discuss (sent 2027-01-04)
+    cy: owl = fox = discuss (sent 2027-01-04)
+    Cy: (sent 2027-01-04)
+    """
+  expected = """
+    Which logo? (3 ballots, and 4 replaced)
+    Result: a tie between owl and fox
+
+    Ballots that put the row above the column:
+               owl  fox  discuss
+      owl        -    1        1
+      fox        1    -        1
+      discuss    1    0        -
+
+    owl is level with fox:
+      no chain leads from owl to fox
+      no chain leads from fox to owl
+
+    fox outranks discuss:
+      strength 1: fox beats discuss 1-0
+      no chain leads from discuss to fox
+
+    """
+  with_tool(() => {
+    expect run_on("tally", vote) == CommandResult { stdout: expected }
+  })
+}
+
 test "a replaced ballot is in neither of a recount's tallies" with scenarios {
   vote = """
     vote: Which logo?

@@ -237,6 +237,22 @@ test "a misspelt proposal can't escape its majority" with scenarios {
   })
 }
 
+test "a stranger comes before their misspelt option, a clash of dates or a misspelt need"
+    with scenarios {
+  rules = "needs: ammend 2/3\nmember: ann\nmember: bo\n"
+  vote = """
+    vote: Amend the charter?
+    options: amend, discuss
+    ann: amend (sent 2027-01-04)
+    ann: discuss (sent 2027-01-04)
+    zed: amned (sent 2027-01-05)
+    bo: amned
+    """
+  with_tool(() => {
+    expect run_decide(rules, vote) == refusal_for("x.vote:5: 'zed' isn't a member")
+  })
+}
+
 const list_discuss = "list 'discuss' as an option, since a proposal must beat it to be adopted"
 
 test "another name for discuss can't get a proposal past its majority" with scenarios {

@@ -60,6 +60,16 @@ test "a date in the wrong place can't make a second voter" with scenarios {
   })
 }
 
+test "a date before a name is told where it goes, whatever else is wrong with it" with scenarios {
+  name = "(sent Jan 6, 2027) ann"
+  vote = "vote: Which one?\noptions: a, b\nann: a\n{name}: b\n"
+  with_tool(() => {
+    expect run_on("tally", vote) == refusal_for(
+      "x.vote:4: '{name}' isn't a voter's name: the date goes at the end of a ballot"
+    )
+  })
+}
+
 const not_a_note = "isn't a voter's name: a note begins with \"#\""
 
 test "a note or a struck-out ballot can't break a tie" with scenarios {

@@ -11,6 +11,13 @@ test "a wrong command line exits with 2" with scenarios {
   })
 }
 
+test "an option with a wrong value is named" with scenarios {
+  with_tool(() => {
+    run = run_command("simulate --votes many")
+    expect run.exit_code == 2 and run.stdout == "" and run.stderr.contains("--votes")
+  })
+}
+
 test "decide takes just two files" with scenarios {
   with_tool(() => {
     expect run_command(each("decide", "decide lunch", "decide lunch lunch lunch")).exit_code == 2

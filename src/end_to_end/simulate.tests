@@ -17,6 +17,64 @@ test "a seed repeats its votes, and --summary prints just their totals" with sce
   })
 }
 
+test "a seed gives the votes that it always has" with scenarios {
+  expected = """
+    vote: Generated vote 1, seed 15
+    options: p1, p2, discuss
+    v1: discuss = p1 > p2
+    v2: discuss > p2 > p1
+    v3: p1 > discuss > p2
+
+      Changed: from p1 to a tie between p1 and discuss
+      Depended on listing order: p1 and discuss shared the old tally's lead, and p1 was listed first.
+      Ballots that put the row above the column, in both tallies:
+                 p1  p2  discuss
+        p1        -   2        1
+        p2        1   -        0
+        discuss   1   3        -
+        contests won: p1 1, p2 0, discuss 1
+      discuss is level with p1:
+        no chain leads from discuss to p1
+        no chain leads from p1 to discuss
+
+    vote: Generated vote 2, seed 15
+    options: p1, p2, discuss
+    v1: discuss > p2 > p1
+    v2: p2 > discuss
+    v3: p1
+
+      Changed: from p2 to a tie between p2 and discuss
+      Depended on listing order: p2 and discuss shared the old tally's lead, and p2 was listed first.
+      Ballots that put the row above the column, with unranked options ignored:
+                 p1  p2  discuss
+        p1        -   0        0
+        p2        1   -        1
+        discuss   1   1        -
+        contests won: p1 0, p2 1, discuss 1
+      Ballots that put the row above the column, with unranked options last:
+                 p1  p2  discuss
+        p1        -   1        1
+        p2        2   -        1
+        discuss   2   1        -
+        contests won: p1 0, p2 1, discuss 1
+      discuss is level with p2:
+        no chain leads from discuss to p2
+        no chain leads from p2 to discuss
+
+    Recounted 2 votes: 2 changed, 2 tied.
+      depended on           changed  unchanged
+      unranked options            0          0
+      circular preferences        0          0
+      listing order               2          0
+      drawn contests              0          0
+
+    """
+  with_tool(() => {
+    expect run_command("simulate --votes 2 --proposals 2 --voters 3 --seed 15")
+      == CommandResult { stdout: expected }
+  })
+}
+
 test "a generated vote that's saved is recounted in the same way" with scenarios {
   with_tool(() => {
     paragraphs = run_command("simulate").stdout.split_text("\n\n").map(part => Text(part))
