@@ -1,22 +1,93 @@
 # Council
-Tallies a council's ranked ballots by the Schulze method. It also recounts votes that the council's
-older Python module decided, and shows which results depended on unranked options, circular
-preferences or listing order. And it decides a vote under the council's rules for a quorum,
-majorities and ties.
+This program counts the ranked ballots of a software project's council by the Schulze method. Its
+main job is to recount past votes, and to show which winners would change and why.
 
-Building needs Python 3.11 or later, and a C compiler. Keep the folder main.foreign beside the program.
+Those votes were decided by an older Python module. That *old method* compares the options two at a
+time, and picks the one that wins the most of these head-to-head contests. It has these faults:
 
-    stet build
-    tmp/main tally votes/forge.vote              # the winners, head-to-head counts and chains
-    tmp/main recount votes/*.vote                # old results against new ones, with the reasons
-    tmp/main simulate --seed 7 --voters 5        # the same for ten generated votes
-    tmp/main simulate --votes 10000 --proposals 3 --summary
-    tmp/main decide votes/council.rules votes/forge.vote
+- It ignores the options that a ballot leaves unranked, so a ballot that names only a favorite counts
+  for nothing.
+- It counts every victory alike, whatever its size, even when the options beat each other in a circle.
+- It scores a draw like a defeat, and gives a shared lead to whichever option is listed first.
 
-It exits with 1 if a file can't be read or has a mistake, with 2 for a wrong command line, and with
-101 if its output can't be written.
+The Schulze method, as it's used here, counts unranked options as equal and last. It settles a circle
+by the strongest chains of victories, and reports a tie as a tie.
+
+The Schulze tally, the causes that a recount gives and the council's decisions are proved to follow
+their rules. Reading the files, the old method's counts and most of what's printed are only tested.
+[What is proved and what is tested](#what-is-proved-and-what-is-tested) has the details.
+
+## Recounting a vote
+You need Stet, Python 3.11 or later, and a C compiler. Run `stet build` in this folder, which writes
+the program to tmp/main. Then recount one of the sample votes:
+
+    $ tmp/main recount votes/forge.vote
+    votes/forge.vote: Where should the code live? (7 ballots)
+      Changed: from sourcehut to forgejo
+      Depended on circular preferences: forgejo beats discuss 5-2, discuss beats github 5-2, github beats forgejo 4-3.
+      Ballots that put the row above the column, in both tallies:
+                   forgejo  gitlab  github  sourcehut  discuss
+        forgejo          -       5       3          3        5
+        gitlab           2       -       3          3        5
+        github           4       4       -          2        2
+        sourcehut        4       4       5          -        2
+        discuss          2       2       5          5        -
+        contests won: forgejo 2, gitlab 1, github 2, sourcehut 3, discuss 2
+      forgejo outranks sourcehut:
+        strength 5: forgejo beats discuss 5-2, discuss beats sourcehut 5-2
+        strength 4: sourcehut beats forgejo 4-3
+
+    Recounted 1 vote: 1 changed, 0 tied.
+      depended on           changed  unchanged
+      unranked options            0          0
+      circular preferences        1          0
+      listing order               0          0
+      drawn contests              0          0
+
+The old method picked sourcehut, which wins three contests. But every option here loses to another.
+Although sourcehut beats forgejo with four ballots, forgejo has a chain back to it with five at each
+step, so forgejo now wins.
+
+To recount several votes and add them up, name them all, as in `tmp/main recount votes/*.vote`.
+
+### Reading a recount
+A victory is as strong as the number of ballots on its winning side, whatever the other side has, so
+5-4 is stronger than 4-0. A chain of victories is as strong as its weakest. One option *outranks*
+another if its strongest chain to it is stronger than any chain back. The winners are the options that
+nothing outranks.
+
+A result can depend on several things, even if its winner stays the same. The old method *passes
+over* an option if another one wins more contests.
+
+| It depended on | When |
+|-|-|
+| unranked options | Counting them last changes who leads the old tally, or who wins by the Schulze method |
+| circular preferences | A new winner lost a head-to-head contest, and makes up for it by a chain |
+| listing order | Several options shared the old tally's lead, so the first one listed won |
+| drawn contests | A new winner is unbeaten, but on the new counts the old method passes over it, or ties it with a loser |
+
+## The other commands
+- `tally VOTE` shows the winners of one vote, with its head-to-head counts and chains.
+- `decide RULES VOTE` decides a vote under the council's rules for a quorum, majorities and ties.
+- `simulate` makes up votes and recounts them. The same `--seed` gives the same votes, and
+  `tmp/main simulate --help` lists the other options.
+
+With `--summary`, `simulate` prints only the totals:
+
+    $ tmp/main simulate --votes 1000 --proposals 3 --seed 7 --summary
+    Recounted 1,000 votes: 439 changed, 201 tied.
+      depended on           changed  unchanged
+      unranked options          401        134
+      circular preferences       46          4
+      listing order             199         72
+      drawn contests            141         52
+
+The program exits with 1 if a file can't be read or has a mistake, with 2 for a wrong command line, and
+with 101 if its output can't be written. If you move it, keep the folder main.foreign beside it.
 
 ## A saved vote
+A vote is saved as a text file like this one:
+
     # A line that begins with # is a comment.
     vote: Which build system?
     options: meson, cmake, bazel, discuss
@@ -43,44 +114,38 @@ Comparing names ignores every character that Unicode lists as default ignorable,
 blank Braille cell, U+2800, counts as a space in a name, and an option can't hold it.
 
 ### Sending a new ballot
-    ann: meson > cmake (sent 2027-01-04)
-    bo: cmake
-    ann: cmake > meson (sent 2027-01-06)
-    cy: (sent 2027-01-05)
-
 A ballot may end with the day on which it was sent, and one that doesn't must be its voter's only
 ballot. The last one that a voter sent counts, wherever it's filed, even if it's blank. The others
 must still be free of mistakes, but they only show in the heading:
 
-    Which build system? (3 ballots, and 1 replaced)
+    $ cat votes/mascot.vote
+    # ann changed her mind, and cy sent a blank ballot.
+    vote: Which mascot?
+    options: owl, fox, discuss
+    ann: owl > fox (sent 2027-01-04)
+    bo: fox
+    ann: fox > owl (sent 2027-01-06)
+    cy: (sent 2027-01-05)
+    $ tmp/main tally votes/mascot.vote
+    Which mascot? (3 ballots, and 1 replaced)
+    Winner: fox
+
+    Ballots that put the row above the column:
+               owl  fox  discuss
+      owl        -    0        1
+      fox        2    -        2
+      discuss    0    0        -
+
+    fox outranks owl:
+      strength 2: fox beats owl 2-0
+      no chain leads from owl to fox
+
+    fox outranks discuss:
+      strength 2: fox beats discuss 2-0
+      no chain leads from discuss to fox
 
 If a voter sent different ballots on their last day, the dates can't say which counts, so the file is
 refused. Put a `#` before the one that came first, or have them send a new one on a later day.
-
-## Reading a recount
-A victory is as strong as the number of ballots on its winning side, whatever the other side has, so
-5-4 is stronger than 4-0. A chain of victories is as strong as its weakest. One option *outranks*
-another if its strongest chain to it is stronger than any chain back. The winners are the options that
-nothing outranks.
-
-    votes/forge.vote: Where should the code live? (7 ballots)
-      Changed: from sourcehut to forgejo
-      Depended on circular preferences: forgejo beats discuss 5-2, discuss beats github 5-2, github beats forgejo 4-3.
-      ...
-        contests won: forgejo 2, gitlab 1, github 2, sourcehut 3, discuss 2
-      forgejo outranks sourcehut:
-        strength 5: forgejo beats discuss 5-2, discuss beats sourcehut 5-2
-        strength 4: sourcehut beats forgejo 4-3
-
-A result can depend on several things, even if its winner stays the same. The old method *passes
-over* an option if another one wins more contests.
-
-| It depended on | When |
-|-|-|
-| unranked options | Counting them last changes who leads the old tally, or who wins by the Schulze method |
-| circular preferences | A new winner lost a head-to-head contest, and makes up for it by a chain |
-| listing order | Several options shared the old tally's lead, so the first one listed won |
-| drawn contests | A new winner is unbeaten, but on the new counts the old method passes over it, or ties it with a loser |
 
 ## Deciding a vote
 `decide RULES VOTE` takes a rules file, which has these lines in any order, and comments as in a vote.
@@ -101,18 +166,32 @@ over* an option if another one wins more contests.
    If one is left, it's adopted. Otherwise the tie stands.
 
 The report's first two lines are `tally`'s, so its winner may not be what's adopted. If several
-proposals pass, their chains follow. Every decision exits with 0.
+proposals pass, their chains follow. If they tie, the report names them, and any that the chair's
+ballot prefers. Every decision exits with 0.
 
-    Which license? (6 ballots)
-    Winner: relicense
-    Voted: 6 of 7, quorum 4
-    Absent: gus
-    relicense against discuss: 3-2, needs 2/3, fails
-    mit against discuss: 4-2, passes
-    bsd against discuss: 4-2, passes
-    Tied: mit and bsd
-    Casting vote: ann prefers bsd
-    Decision: adopt bsd
+In the sample rules, forgejo needs three quarters. It wins the tally but misses that majority, so the
+one proposal that passes is adopted:
+
+    $ cat votes/council.rules
+    # Rules for deciding forge.vote. With no quorum line, four of the seven members have to vote.
+    member: ann
+    member: bo
+    member: cy
+    member: dee
+    member: eli
+    member: fay
+    member: gus
+    chair: ann
+    needs: forgejo 3/4
+    $ tmp/main decide votes/council.rules votes/forge.vote
+    Where should the code live? (7 ballots)
+    Winner: forgejo
+    Voted: 7 of 7, quorum 4
+    forgejo against discuss: 5-2, needs 3/4, fails
+    gitlab against discuss: 5-2, passes
+    github against discuss: 2-5, fails
+    sourcehut against discuss: 2-5, fails
+    Decision: adopt gitlab
 
 ## What it can't catch
 - Without a list of members, a misspelt name or another label, such as `Outcome: a`, counts as a
@@ -126,12 +205,12 @@ proposals pass, their chains follow. Every decision exits with 0.
 - Only `discuss` means keeping on discussing, whatever else is listed. An option such as
   `further-discussion` is a proposal like any other.
 
-## How sure it is
+## What is proved and what is tested
 The proofs start once the files are read and each voter's last ballot is picked, and they stop short
 of printing. So **no proof says that a vote or its rules were read rightly, or that each voter counts
 once.** Nor does one say that a command always finishes.
 
-**Proved** of a tally:
+These are **proved** of a tally:
 - The head-to-head counts follow the ballots, with unranked options equal and last.
 - The winners are exactly those that the Schulze method defines, and there's at least one.
 - An option that beats every other head to head wins alone.
@@ -140,7 +219,7 @@ once.** Nor does one say that a command always finishes.
 - A chain that's found is made of real victories, and no chain is stronger.
 - `tally`'s report announces a tie as a tie, and otherwise names the sole winner.
 
-**Proved** of a recount, taking the old module's counts and winner as given:
+These are **proved** of a recount, taking the old module's counts and winner as given:
 - A result counts as changed unless the old winner wins alone, and a change always has a cause.
 - Each cause is blamed exactly when the table under "Reading a recount" says.
 - If a circle is blamed, a winner is on one. If draws are blamed, an unbeaten winner drew a contest.
@@ -153,7 +232,7 @@ once.** Nor does one say that a command always finishes.
 - Each recount that's added to the totals counts once: as changed or unchanged, as a tie if it is one,
   and under each of its causes.
 
-**Proved** of a decision:
+These are **proved** of a decision:
 - It's exactly the one that the four steps under "Deciding a vote" give.
 - No proposal is adopted without a quorum of members and the majority that it needs against `discuss`.
 - With a quorum, a passing proposal that beats every other passing one is adopted.
@@ -163,7 +242,7 @@ once.** Nor does one say that a command always finishes.
 - The report has a `Decision` line that gives the right kind of decision, and names any proposal
   that's adopted.
 
-**Checked on every call,** so that the program stops if one fails:
+These are **checked on every call,** so that the program stops if one fails:
 - A vote has `discuss`, listed or added, and no option twice.
 - The old module's counts have a row for each option, and its winner is the first leader by those counts.
 - The search for a chain finds one where there is one.
@@ -172,19 +251,32 @@ once.** Nor does one say that a command always finishes.
 
 These checks compare names letter for letter, so they wouldn't notice both `ann` and `ANN`.
 
-**Only tested:**
-- Reading a vote or its rules, with the lines in any order. The Python in reading/ does that.
-- Telling whether two names are the same person's, matching voters and the chair to members, and
-  matching each `needs` to its proposal.
-- That `decide` refuses a vote that doesn't list `discuss`.
-- The rules under "Names". Each is tried on voters, members and the chair, with the name retyped in
-  many ways. Every default ignorable character is tried too, from Stet's own Unicode tables.
-- Reading dates, and keeping only each voter's last ballot. That's compared with a plain model on
-  every file of up to four ballots from two voters, two rankings and three days or none. So is each
-  command's output, on 120 shuffled votes.
-- The old module's counts.
-- The commands themselves, and all else that they print, such as the names in a tie, the sentences,
-  the tables and the totals. Their whole output is compared with that of a plain model,
+The rest is **only tested:**
+- The Python in reading/ reads votes and rules, and is tested with the rules' lines in any order. Its
+  tests also cover telling whether two names are the same person's, matching voters and the chair to
+  members, matching each `needs` to its proposal, and that `decide` refuses a vote without `discuss`.
+- Each rule under "Names" is tried on voters, members and the chair, with the name retyped in many
+  ways. Every default ignorable character is tried too, from Stet's own Unicode tables.
+- Reading dates and keeping only each voter's last ballot are compared with a plain model, on every
+  file of up to four ballots from two voters, two rankings and three days or none. So is the output of
+  `tally`, `recount` and `decide`, on 120 shuffled votes.
+- The old module's counts are compared with the ballots of generated votes.
+- The commands themselves are tested, as is all else that they print, such as the names in a tie, the
+  sentences, the tables and the totals. Their whole output is compared with that of a plain model,
   src/model.tests, on about 2,000 votes with up to six options, and 3,000 more for `decide`.
-- That a chain that's shown is the shortest of the strongest.
-- The generated votes.
+- Tests check that a chain that's shown is the shortest of the strongest.
+- Tests check that generated votes are varied, and that a seed repeats them.
+- Each command that's shown here after a `$` is run, and must print just what's shown.
+
+## Finding your way in the code
+| Folder | What it holds |
+|-|-|
+| src/ | The command, the Schulze tally, recounts and decisions, in Stet, with their claims and tests |
+| src/end_to_end/ | Tests of the whole program, in a file for each command or rule |
+| reading/ | The Python that reads votes and rules, which changes when their rules do |
+| legacy/ | The old tally, in Python, whose faults are kept on purpose |
+| test/ | Scripts that test the Python and the built program |
+| votes/ | Sample votes and rules |
+
+To check a change, run `stet prove --thorough` and then `stet test --thorough --scripts`. NOTES.md has
+the rules that must always hold, and the finer ones that this page leaves out.
